@@ -1,0 +1,15 @@
+# Notes
+
+## Open questions
+- **Should every word be used?** The spec doesn't say what shape the comb has. By default it grows until it holds the whole list, so its outline is irregular. `--rows` asks for a regular comb, and picks words from the list.
+- **What about a word that reads the same from two cells or in both directions,** such as MURMUR or BANANA? No starter letter could tell those readings apart. They put the same letters in the same cells, so they count as one way to enter the word. The word is accepted, and the key shows one reading.
+- **Does "just enough" mean the fewest possible?** It's taken to mean that none can be spared, as the spec's last rule says. A different choice of cells might sometimes need fewer.
+
+## Rules that must always hold
+1. Every answer circles its own number, from some cell, one way or the other.
+2. Neighboring answers agree in every shared cell.
+3. No word is used twice.
+4. Once the clues are answered, there is only one way to enter them.
+5. Every starter letter is needed: without it there would be a second way.
+6. The puzzle gives away nothing but its starters, and the key is the solution of that same puzzle.
+7. The comb is one piece, so no answer stands alone.
