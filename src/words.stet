@@ -1,0 +1,76 @@
+// Reads the editor's list, which has a word and its clue on each line.
+import arrays
+import unicode
+
+// Six letters, in capitals.
+pub type Word = [Char; 6]
+
+pub data Entry { word: Word, clue: Text }
+
+pub type Mistake =
+  | not_six_letters(written: Text)
+  | no_clue(word: Word)
+  | repeated(word: Word, first_line: Int)
+
+pub data BadLine { number: Int, mistake: Mistake }
+
+// Every bad line is reported, so that the editor can mend them all at once.
+pub type ListError = empty | bad_lines(List<BadLine>)
+
+pub fn text_of(word: Word) -> Text {
+  var text = ""
+  for letter in word { text.push_char(letter) }
+  text
+}
+
+// An accent is joined to its letter first, so that both ways of typing É give the same word.
+pub fn parse_word(written: Str) -> Word? {
+  letters = unicode.nfc(written).char_list()
+  if letters.size != 6 or not letters.all(unicode.is_letter) { return none }
+  arrays.filled_by(at => unicode.upper_char(letters[at]))
+}
+
+fn is_invisible(c: Char) -> Bool { c.is_space() or unicode.is_default_ignorable(c) }
+
+fn parse_entry(line: Str) -> Entry {
+  parts = unicode.words(line)
+  word = parse_word(parts[0]) else fail Mistake.not_six_letters(parts[0])
+  clue = parts[1..].join(" ")
+  if clue.chars.all(is_invisible) { fail Mistake.no_clue(word) }
+  Entry { word, clue }
+}
+
+pub fn parse_list(text: Str) -> List<Entry> {
+  var entries = List<Entry>(), bad_lines = List<BadLine>(), line_of = Map<Word, Int>()
+  for index, raw_line in text.trim_prefix("\u{feff}").lines() {
+    line = unicode.trim(raw_line)
+    if line.is_empty() or line.starts_with("#") { continue }
+
+    number = index + 1
+    entry = parse_entry(line) catch mistake {
+      bad_lines.push(BadLine { number, mistake })
+      continue
+    }
+
+    if line_of.get(entry.word) is some(first_line) {
+      bad_lines.push(BadLine { number, mistake: :repeated(entry.word, first_line) })
+    } else {
+      line_of[entry.word] = number
+      entries.push(entry)
+    }
+  }
+
+  if not bad_lines.is_empty() { fail ListError.bad_lines(bad_lines) }
+  if entries.is_empty() { fail ListError.empty }
+  entries
+}
+
+pub fn BadLine.message(self) -> Text {
+  problem = match @mistake {
+    :not_six_letters(written) => "\"{written}\" isn't a word of six letters"
+    :no_clue(word) => "{text_of(word)} has no clue"
+    :repeated(word, first_line) => "{text_of(word)} is already on line {first_line}"
+  }
+
+  "line {@number}: {problem}"
+}

@@ -1,0 +1,44 @@
+fn read_back(text: Str) -> List<Text> {
+  parse_list(text).map(entry => "{text_of(entry.word)}={entry.clue}")
+}
+
+fn complaints(text: Str) -> List<Text> {
+  _ = parse_list(text) catch ListError.bad_lines(lines) { return lines.map(line => line.message()) }
+  []
+}
+
+test "a line has a word, and then its clue" {
+  expect read_back("nectar Sweet drink\nPOLLEN\t Gold  dust \n")
+    == ["NECTAR=Sweet drink", "POLLEN=Gold dust"]
+}
+
+test "comments, blank lines, CR LF and a byte-order mark are skipped" {
+  expect read_back("\u{feff}# May\r\n\r\n \u{a0}\r\nsmoker Tool #1\r\n") == ["SMOKER=Tool #1"]
+}
+
+test "a letter with an accent fills one cell, however it's typed" {
+  expect read_back("abe\u{301}lia Shrub") == ["ABÉLIA=Shrub"]
+  expect complaints("abe\u{301}lia Shrub\nABÉLIA Bush") == ["line 2: ABÉLIA is already on line 1"]
+}
+
+test "every bad line is reported" {
+  expect complaints("honey Short\nnectar Fine\nbeehive Long\nbee-ox Dash\npollen\nNectar Again")
+    == [
+      "line 1: \"honey\" isn't a word of six letters",
+      "line 3: \"beehive\" isn't a word of six letters",
+      "line 4: \"bee-ox\" isn't a word of six letters",
+      "line 5: POLLEN has no clue",
+      "line 6: NECTAR is already on line 2",
+    ]
+}
+
+test "a clue that can't be seen is no clue" {
+  expect complaints("nectar \u{feff} \u{200b}") == ["line 1: NECTAR has no clue"]
+}
+
+test "a list needs a word" { expect parse_list(each("", "\n", "# none")) fails :empty }
+
+test "any text is read or refused" (before: Text, after: Text) {
+  entries = parse_list("{before}\nnectar {after}") catch _ { return }
+  expect entries.all(entry => not entry.clue.is_blank())
+}
