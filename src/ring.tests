@@ -1,0 +1,16 @@
+import ./words { parse_word, text_of }
+
+fn word(text: Str) -> Word {
+  parse_word(text) else panic("the test's word has six letters")
+}
+
+test "a word begins in any cell and runs either way" {
+  expect text_of(wrap(word("nectar"), Placement { start: 0, is_clockwise: true })) == "NECTAR"
+  expect text_of(wrap(word("nectar"), Placement { start: 2, is_clockwise: true })) == "ARNECT"
+  expect text_of(wrap(word("nectar"), Placement { start: 2, is_clockwise: false })) == "CENRAT"
+}
+
+test "placements that give the same letters count once" {
+  expect ["nectar", "banana", "redder", "murmur", "zzzzzz"].map(text => rings_of(word(text)).size)
+    == [12, 6, 6, 6, 1]
+}
