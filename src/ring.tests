@@ -1,8 +1,5 @@
-import ./words { parse_word, text_of }
-
-fn word(text: Str) -> Word {
-  parse_word(text) else panic("the test's word has six letters")
-}
+import ./samples { word }
+import ./words { text_of }
 
 test "a word begins in any cell and runs either way" {
   expect text_of(wrap(word("nectar"), Placement { start: 0, is_clockwise: true })) == "NECTAR"
