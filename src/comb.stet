@@ -22,6 +22,12 @@ pub spec fn has_one_letter(joint: Joint, rings: [Ring]) -> Bool {
     and rings[joint.first][joint.first_side] == rings[joint.second][joint.second_side]
 }
 
+pub fn Joint.is_kept_by(self, rings: [Ring]) -> Bool {
+  claim result == has_one_letter(self, rings)
+
+  rings[@first][@first_side] == rings[@second][@second_side]
+}
+
 // Whether these rings, one around each answer's number, agree in every shared cell.
 pub spec fn agree(answers: [Answer], rings: [Ring]) -> Bool {
   rings.size == answers.size and every joint: Joint {
@@ -115,9 +121,6 @@ pub fn Comb.of(proposed: [Answer]) -> Comb? {
   }
 
   key = answers.map(answer => answer.ring())
-  for joint in joints_of(answers) {
-    if key[joint.first][joint.first_side] != key[joint.second][joint.second_side] { return none }
-  }
-
+  if not joints_of(answers).all(joint => joint.is_kept_by(key)) { return none }
   Comb { answers, key }
 }
