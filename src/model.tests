@@ -1,0 +1,38 @@
+// A slow, plain solver, written from the spec's words. It calls nothing of the program's.
+
+// A position on the page or the grid.
+pub type Spot = (Int, Int)
+
+// An answer, and the six cells around its number, in order.
+pub data Circle { word: List<Char>, cells: List<Spot> }
+
+// Every different way to fill the cells, given these letters.
+pub fn ways_to_enter(circles: [Circle], given: Map<Spot, Char>) -> List<Map<Spot, Char>> {
+  circle = circles.first() else return [given]
+  var tried = List<Map<Spot, Char>>(), ways = List<Map<Spot, Char>>()
+  for start in 0..6 {
+    for step in [1, 5] {
+      var letters = given, is_consistent = true
+      for at, letter in circle.word {
+        if letters.get_or_insert(circle.cells[(start + step * at) % 6], letter) != letter {
+          is_consistent = false
+        }
+      }
+
+      if is_consistent and not tried.has(letters) {
+        ways.append(ways_to_enter(circles[1..], letters))
+        tried.push(letters)
+      }
+    }
+  }
+
+  ways
+}
+
+// Expects the key to be the only solution, and each starter to be needed.
+pub fn expect_fair(circles: [Circle], starters: Map<Spot, Char>, key: Map<Spot, Char>) {
+  expect ways_to_enter(circles, starters) == [key]
+  for spot, _ in starters {
+    expect ways_to_enter(circles, starters.filter((other, _) => other != spot)).size > 1
+  }
+}

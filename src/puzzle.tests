@@ -1,0 +1,65 @@
+import arrays
+import random
+import ./comb { Answer }
+import ./grid { Site }
+import ./model { Circle, Spot }
+import ./ring { Placement }
+import ./samples { clockwise }
+import ./words { Entry }
+
+fn puzzle_of(answers: [Answer]) -> Puzzle {
+  Puzzle(Comb.of(answers) else panic("the test's answers agree"))
+}
+
+fn expect_fair(puzzle: Puzzle) {
+  var circles = List<Circle>(), key = Map<Spot, Char>()
+  for at, answer in puzzle.comb.answers {
+    cells = answer.site.cells().map(cell => (cell.x, cell.y))
+    for side, cell in cells { key[cell] = puzzle.comb.key[at][side] }
+    circles.push(Circle { word: answer.entry.word.map(letter => letter), cells })
+  }
+
+  starters = key.filter(((x, y), _) => puzzle.starters.has(Hexagon { x, y }))
+  expect starters.size == puzzle.starters.size
+  model.expect_fair(circles, starters, key)
+}
+
+test "a lone word needs one starter for its place, and one for its direction" {
+  puzzle = puzzle_of([clockwise("nectar", 0, 0, start: each(0..6))])
+  expect puzzle.starters.size == 2
+  expect_fair(puzzle)
+}
+
+test "placements that give the same letters need no starter to tell them apart" {
+  expect_fair(puzzle_of([clockwise(each("banana", "murmur", "redder"), 0, 0, start: 0)]))
+  expect puzzle_of([clockwise("zzzzzz", 0, 0, start: 0)]).starters.size == 0
+}
+
+test "words that hold each other in place get no starters" {
+  puzzle = puzzle_of([
+    clockwise("abcdef", 0, 0, start: 0),
+    clockwise("ghiajk", 1, 0, start: 0),
+    clockwise("lmnobi", 0, 1, start: 0),
+  ])
+  expect puzzle.starters.is_empty()
+  expect_fair(puzzle)
+}
+
+// So few letters make for many ambiguities, and for words that repeat themselves.
+type LetterCount = Int where 2 <= it <= 5
+
+test "the model finds every puzzle fair" (seed: u32, letter_count: LetterCount) {
+  var rng = random.new(seed), letters = Map<Hexagon, Char>(), answers = List<Answer>()
+  for at in rng.sample([0, 1, 2, 3, 4, 5], rng.between(1, 3)) {
+    site = Site { column: i32(at % 3), row: i32(at / 3) }
+    word: Ring = arrays.filled_by(side => {
+      letters.get_or_insert(site.cell(side), Char(u8(65 + rng.below(letter_count))))
+    })
+
+    if answers.any(answer => answer.entry.word == word) { continue }
+    placement = Placement { start: 0, is_clockwise: true }
+    answers.push(Answer { site, entry: Entry { word, clue: "A clue" }, placement })
+  }
+
+  expect_fair(puzzle_of(answers))
+}
