@@ -1,8 +1,12 @@
 // Turns a filled comb into a puzzle, by choosing its starter letters.
 import ./comb { Comb, Joint, agree, joints_of }
+import ./cover { Cells }
 import ./grid { Hexagon }
 import ./ring { Ring, rings_of, spells }
 import ./solver
+
+// Real words take a dozen rounds or so. Only a list with very few different letters runs out.
+const proposal_rounds = 50
 
 // Whether a solver who has answered every clue could write these rings in an empty comb.
 spec fn is_way_to_enter(filled: Comb, rings: [Ring]) -> Bool {
@@ -11,7 +15,7 @@ spec fn is_way_to_enter(filled: Comb, rings: [Ring]) -> Bool {
 }
 
 // Whether the rings have the key's letter in each of these cells.
-spec fn keeps(filled: Comb, rings: [Ring], cells: Set<Hexagon>, except: Hexagon?) -> Bool {
+spec fn keeps(filled: Comb, rings: [Ring], cells: Cells, except: Hexagon?) -> Bool {
   rings.size == filled.answers.size and every at in 0..rings.size {
     every side in 0..6 {
       cell = filled.answers[at].site.cell(side)
@@ -20,7 +24,7 @@ spec fn keeps(filled: Comb, rings: [Ring], cells: Set<Hexagon>, except: Hexagon?
   }
 }
 
-spec fn has_one_way(filled: Comb, starters: Set<Hexagon>, except: Hexagon?) -> Bool {
+spec fn has_one_way(filled: Comb, starters: Cells, except: Hexagon?) -> Bool {
   every rings: [Ring] {
     if is_way_to_enter(filled, rings) and keeps(filled, rings, starters, except) {
       rings == filled.key
@@ -28,7 +32,7 @@ spec fn has_one_way(filled: Comb, starters: Set<Hexagon>, except: Hexagon?) -> B
   }
 }
 
-pub type Puzzle { pub readonly comb: Comb, pub readonly starters: Set<Hexagon> }
+pub type Puzzle { pub readonly comb: Comb, pub readonly starters: Cells }
   // With the starters, the key is the only way to enter the answers.
   claim has_one_way(@comb, @starters, except: none)
   // Without any one starter, there would be another.
@@ -39,10 +43,11 @@ pub fn Puzzle.new(filled: Comb) -> Puzzle {
 
   joints = joints_of(filled.answers)
 
-  // First give away every cell that a second way gets wrong, until no second way is left.
-  var starters = Set<Hexagon>()
+  // The rules don't depend on the proposal. If it leaves a second way, give away every cell that
+  // this way gets wrong.
+  var starters = propose_starters(filled, joints)
   while second_way(filled, joints, starters) is some(other) {
-    starters.extend(differences(filled, other))
+    for cells in ambiguities(filled, other) { starters.add_all(cells) }
   }
 
   // Then take back each one that the rest make needless.
@@ -61,7 +66,23 @@ pub fn Puzzle.new(filled: Comb) -> Puzzle {
   Puzzle { comb: filled, starters }
 }
 
-fn second_way(filled: Comb, joints: [Joint], starters: Set<Hexagon>) -> List<Ring>? {
+// Collects ambiguities until the few cells that settle them also settle the whole comb.
+fn propose_starters(filled: Comb, joints: [Joint]) -> Cells {
+  proved require every joint: Joint {
+    joints.has(joint) == comb.is_shared_cell(filled.answers, joint)
+  }
+
+  var found = List<Cells>(), starters = Cells()
+  for _ in 0..proposal_rounds {
+    other = second_way(filled, joints, starters) else break
+    found.append(ambiguities(filled, other))
+    starters = cover.few_cells_covering(found)
+  }
+
+  starters
+}
+
+fn second_way(filled: Comb, joints: [Joint], starters: Cells) -> List<Ring>? {
   proved require every joint: Joint {
     joints.has(joint) == comb.is_shared_cell(filled.answers, joint)
   }
@@ -73,7 +94,7 @@ fn second_way(filled: Comb, joints: [Joint], starters: Set<Hexagon>) -> List<Rin
 }
 
 // The rings that spell one answer and keep its starters.
-fn options_for(filled: Comb, at: Size, starters: Set<Hexagon>) -> List<Ring> {
+fn options_for(filled: Comb, at: Size, starters: Cells) -> List<Ring> {
   claim every ring: Ring {
     result.has(ring)
       == (spells(ring, filled.answers[at].entry.word) and every side in 0..6 {
@@ -99,13 +120,18 @@ fn options_for(filled: Comb, at: Size, starters: Set<Hexagon>) -> List<Ring> {
   rings
 }
 
-fn differences(filled: Comb, other: [Ring]) -> List<Hexagon> {
-  var cells = List<Hexagon>()
+// The cells that a second way gets wrong, split into parts that don't depend on each other. Each
+// part would be a second way by itself, so each needs a starter.
+fn ambiguities(filled: Comb, other: [Ring]) -> List<Cells> {
+  var by_answer = List<Cells>()
   for at, answer in filled.answers {
+    var wrong = Cells()
     for side in 0..6 {
-      if other[at][side] != filled.key[at][side] { cells.push(answer.site.cell(side)) }
+      if other[at][side] != filled.key[at][side] { wrong.add(answer.site.cell(side)) }
     }
+
+    if not wrong.is_empty() { by_answer.push(wrong) }
   }
 
-  cells
+  cover.overlapping_groups(by_answer).map(group => Set.of(group.flat_map(cells => cells.keys())))
 }

@@ -35,6 +35,12 @@ test "placements that give the same letters need no starter to tell them apart" 
   expect puzzle_of([clockwise("zzzzzz", 0, 0, start: 0)]).starters.size == 0
 }
 
+// Its two Ns would also fix it, and neither of them could be spared.
+test "BANANA gets just its B" {
+  banana = clockwise("banana", 0, 0, start: each(0..6))
+  expect puzzle_of([banana]).starters.keys() == [banana.site.cell(banana.placement.start)]
+}
+
 test "words that hold each other in place get no starters" {
   puzzle = puzzle_of([
     clockwise("abcdef", 0, 0, start: 0),
