@@ -44,3 +44,8 @@ pub fn Site.neighbor(self, side: Side) -> Site {
   down = step_down(side)
   Site { column: i32(@column + (step_across(side) - down) / 2), row: i32(@row + down) }
 }
+
+pub fn Site.neighbors(self) -> [Site; 6] { arrays.filled_by(side => @neighbor(side)) }
+
+// The same cell, as the neighbor on that side sees it.
+pub fn opposite(side: Side) -> Side { (side + 3) % 6 }

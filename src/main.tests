@@ -9,9 +9,9 @@ fn refusal(exit_code: u8, message: Str) -> CommandResult {
   CommandResult { exit_code, stderr: "honeycomb: {message}\n" }
 }
 
-test "the words are counted" with scenarios {
+test "two words make a puzzle" with scenarios {
   with_list("nectar Drink\npollen Dust\n", () => {
-    expect run_command("list") == CommandResult { stdout: "2 words\n" }
+    expect run_command("list") == CommandResult { stdout: "2 answers, 2 starter letters\n" }
   })
 }
 
@@ -31,5 +31,12 @@ test "each bad line has a message" with scenarios {
 test "a missing list is reported" with scenarios {
   with_list("", () => {
     expect run_command("x") == refusal(2, "\"x\": no such file or folder")
+  })
+}
+
+test "a word that fits nowhere is named" with scenarios {
+  with_list("nectar Drink\nfizzly Sparkling\ndrones Males\n", () => {
+    expect run_command("list")
+      == refusal(1, "found no place where FIZZLY shares a letter with the comb")
   })
 }

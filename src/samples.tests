@@ -1,5 +1,5 @@
-// Builds the words and answers that the tests use.
-import ./comb { Answer }
+// Words, answers and checks that several tests use.
+import ./comb { Answer, Comb }
 import ./grid { Side, Site }
 import ./ring { Placement }
 import ./words { Entry, Word }
@@ -10,10 +10,23 @@ pub fn word(text: Str) -> Word {
 
 pub fn entry(text: Str) -> Entry { Entry { word: word(text), clue: "A clue" } }
 
+pub const hive_list: Str = embed "../examples/hive.txt"
+
 pub fn clockwise(text: Str, column: i32, row: i32, start: Side) -> Answer {
   Answer {
     site: Site { column, row },
     entry: entry(text),
     placement: Placement { start, is_clockwise: true },
   }
+}
+
+pub fn is_one_piece(filled: Comb) -> Bool {
+  var reached = Set.of(filled.answers[0].site.cells())
+  for _ in filled.answers {
+    for answer in filled.answers {
+      if answer.site.cells().any(cell => reached.has(cell)) { reached.extend(answer.site.cells()) }
+    }
+  }
+
+  filled.answers.all(answer => reached.has(answer.site.cell(0)))
 }

@@ -3,4 +3,4 @@
 set -eu
 examples=$(dirname "$0")/../examples
 
-test "$("$PROGRAM" "$examples/hive.txt")" = "19 words"
+"$PROGRAM" "$examples/hive.txt" | grep -q "^19 answers"

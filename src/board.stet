@@ -1,0 +1,88 @@
+// A comb that's being filled, and the words that could still go in it.
+import ./comb { Answer, Comb }
+import ./grid { Side, Site, opposite }
+import ./ring { Placement, Ring }
+import ./words { Entry, Word }
+
+// One way to enter one word. `entry` is its position in the editor's list.
+pub data Move { entry: Size, placement: Placement, ring: Ring }
+
+pub type Board {
+  pub readonly entries: List<Entry>,
+  pub readonly placed: Map<Site, Move>,
+  is_used: List<Bool>,
+  moves: List<Move>,
+  moves_with: Map<(Side, Char), List<Move>>,
+}
+
+pub fn Board.new(entries: [Entry]) -> Board {
+  var moves = List<Move>(), moves_with = Map<(Side, Char), List<Move>>()
+  for at, entry in entries {
+    for placement in ring.placements() {
+      move = Move { entry: at, placement, ring: ring.wrap(entry.word, placement) }
+      moves.push(move)
+      for side in 0..6 {
+        moves_with.get_or_insert((side, move.ring[side]), []).push(move)
+      }
+    }
+  }
+
+  Board { entries, placed: Map(), is_used: List.filled(entries.size, false), moves, moves_with }
+}
+
+pub fn Board.neighbor_count(self, site: Site) -> Int {
+  site.neighbors().count(neighbor => @placed.has(neighbor))
+}
+
+// The letters that a site's neighbors have put in its cells.
+fn Board.letters_around(self, site: Site) -> List<(Side, Char)> {
+  var letters = List<(Side, Char)>()
+  for side in 0..6 {
+    if @placed.get(site.neighbor(side)) is some(move) {
+      letters.push((side, move.ring[opposite(side)]))
+    }
+  }
+
+  letters
+}
+
+// Every way to put an unused word around a site.
+pub fn Board.moves_at(self, site: Site) -> List<Move> {
+  letters = @letters_around(site)
+  first = letters.first() else return @moves.filter(move => not @is_used[move.entry])
+  candidates = @moves_with.get(first) else return []
+  candidates.filter(move => {
+    not @is_used[move.entry] and letters.all(((side, letter)) => move.ring[side] == letter)
+  })
+}
+
+pub fn Board.place(edit self, site: Site, move: Move) {
+  @placed[site] = move
+  @is_used[move.entry] = true
+}
+
+// Goes back to some or all of the words that were placed at an earlier time.
+pub fn Board.reset_to(edit self, placed: Map<Site, Move>) {
+  for _, move in @placed { @is_used[move.entry] = false }
+  @placed.clear()
+  for site, move in placed { @place(site, move) }
+}
+
+pub fn Board.unused_words(self) -> List<Word> {
+  var unused = List<Word>()
+  for at, entry in @entries {
+    if not @is_used[at] { unused.push(entry.word) }
+  }
+
+  unused
+}
+
+pub fn Board.to_comb(self) -> Comb {
+  answers = @placed.map((site, move) => Answer {
+    site,
+    entry: @entries[move.entry],
+    placement: move.placement,
+  })
+
+  Comb.of(answers) else panic("a board only offers moves that fit")
+}

@@ -1,0 +1,34 @@
+import ./comb { joints_of }
+import ./samples { entry, hive_list, is_one_piece, word }
+
+fn grown(entries: [Entry], seed: Int, effort: Int) -> Comb {
+  var rng = random.new(seed)
+  grow_comb(entries, edit rng, effort)
+}
+
+type Count = Int where 1 <= it <= 19
+
+test "every word is used with its own clue, in a comb of one piece" (seed: u32, count: Count) {
+  entries = words.parse_list(hive_list).first_items(count).sorted_by(entry => entry.word)
+  filled = grown(entries, seed, effort: 100)
+  expect filled.answers.map(answer => answer.entry).sorted_by(entry => entry.word) == entries
+  expect is_one_piece(filled)
+}
+
+// A straggling chain of these 19 words would share 18 cells, and long searches reach 31.
+test "the comb is tight" {
+  filled = grown(words.parse_list(hive_list), seed: 1, effort: 20_000)
+  expect joints_of(filled.answers).size >= 29
+}
+
+test "two words with nothing in common are joined through a third" {
+  filled = grown(["abcdef", "ghijkl", "axxgxx"].map(entry), seed: each(0..10), effort: 100)
+  expect filled.answers.size == 3 and is_one_piece(filled)
+}
+
+// A cell lies between two numbers, so it can't join three words.
+test "a word is left over if the only letter it could share is taken" {
+  expect grown(["abcdef", "aghijk", "almnop"].map(entry), seed: 1, effort: 100) fails LeftOver {
+    words: [_],
+  }
+}
