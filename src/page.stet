@@ -1,0 +1,127 @@
+// Lays out a whole sheet: the title, how to read it, the comb and the clues.
+import markup
+import ./comb { Answer }
+import ./drawing { Sheet, ink }
+import ./puzzle { Puzzle }
+import ./typeset
+import ./words
+
+const smallest_width = 800
+const margin = 40
+const smallest_column = 350
+const number_width = 36
+const title_size = 32
+const text_size = 15
+const line_height = 20
+const clue_gap = 6
+
+// The sheet so far. `y` is how far down it's filled.
+type Page { width: Int, y: Int = margin, parts: List<Html> = [] }
+
+pub fn render(made: Puzzle, sheet: Sheet, title: Str) -> Text {
+  picture = drawing.draw_comb(made, sheet)
+  var page = Page { width: max(smallest_width, picture.width + 2 * margin) }
+  page.add_title(title)
+  page.add_note(note(made, sheet))
+  page.add_picture(picture)
+  page.add_clues(made.comb.answers.map(answer => clue_text(answer, sheet)))
+
+  (width, height) = (page.width, page.y + margin)
+  svg: Html = """
+    <svg xmlns='http://www.w3.org/2000/svg' width='{width}' height='{height}' viewBox='0 0 {width} {height}' font-family='Arial, Helvetica, sans-serif' font-size='{text_size}' fill='{ink}'>
+    <title>{title}</title>
+    <rect width='{width}' height='{height}' fill='#fff'/>
+    {page.parts}</svg>
+
+    """
+  svg.xml()
+}
+
+fn note(made: Puzzle, sheet: Sheet) -> Text {
+  if sheet is :key {
+    return "Solution\nEach answer begins in the cell beside its dot, and follows the arrow."
+  }
+
+  starters = match made.starters.size {
+    0 => "You need no starter letters: the answers fit in just one way."
+    1 => "One letter is given, and with it the answers fit in just one way."
+    else => "With the {made.starters.size} letters given, the answers fit in just one way."
+  }
+
+  "Write each six-letter answer in the six cells around its number.\n"
+    + "It may begin in any of them, and run clockwise or counterclockwise.\n"
+    + starters
+}
+
+fn clue_text(answer: Answer, sheet: Sheet) -> Text {
+  match sheet {
+    :puzzle => answer.entry.clue
+    :key => "{words.text_of(answer.entry.word)} – {answer.entry.clue}"
+  }
+}
+
+fn Page.add_title(edit self, title: Str) {
+  right = @width - margin - 30
+  bee = drawing.bee()
+  @parts.push(
+    "<g transform='translate({margin + 30} {@y + 26}) scale(1.4) rotate(-12)'>{bee}</g>\n"
+  )
+  @parts.push("<g transform='translate({right} {@y + 26}) scale(-1.4 1.4) rotate(-12)'>{bee}</g>\n")
+
+  // Bold letters are wider than the ones that `typeset` measures.
+  for line in typeset.lines(title, @width - 2 * margin - 130, title_size + 2) {
+    @y += title_size
+    @parts.push(
+      "<text x='{@width / 2}' y='{@y}' text-anchor='middle' font-size='{title_size}' font-weight='bold'>{line}</text>\n"
+    )
+    @y += 8
+  }
+}
+
+fn Page.add_note(edit self, text: Str) {
+  @y += 4
+  for line in text.lines() {
+    @y += line_height
+    @parts.push(
+      "<text x='{@width / 2}' y='{@y}' text-anchor='middle' font-style='italic'>{line}</text>\n"
+    )
+  }
+}
+
+fn Page.add_picture(edit self, picture: drawing.Drawing) {
+  @y += 20
+  @parts.push("<g transform='translate({(@width - picture.width) / 2} {@y})'>{picture.svg}</g>\n")
+  @y += picture.height + 14
+}
+
+// Fills columns of about the same height, and keeps each clue's lines together.
+fn Page.add_clues(edit self, clues: [Text]) {
+  columns = (@width - 2 * margin) / smallest_column
+  column_width = (@width - 2 * margin) / columns
+  wrapped = clues.map(clue => typeset.lines(clue, column_width - number_width, text_size))
+  column_height = wrapped.sum(lines => height_of(lines)).ceil_div(columns)
+
+  top = @y
+  var left = margin, filled = 0
+  for at, lines in wrapped {
+    if filled >= column_height {
+      left += column_width
+      filled = 0
+    }
+
+    @parts.push(clue_lines(at + 1, lines, left + number_width, top + filled + line_height))
+    filled += height_of(lines)
+    @y = max(@y, top + filled)
+  }
+}
+
+fn height_of(lines: [Text]) -> Int { lines.size * line_height + clue_gap }
+
+fn clue_lines(number: Int, lines: [Text], x: Int, y: Int) -> Html {
+  var svg: Html = "<text class='clue-number' x='{x - 8}' y='{y}' text-anchor='end' font-weight='bold'>{number}</text>\n"
+  for row, line in lines {
+    svg.add("<text class='clue' x='{x}' y='{y + row * line_height}'>{line}</text>\n")
+  }
+
+  svg
+}
