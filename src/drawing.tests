@@ -1,5 +1,4 @@
 import ./comb { Comb }
-import ./ring { Placement }
 import ./samples { clockwise }
 
 fn drawn(answers: [Answer], sheet: Sheet) -> Text {

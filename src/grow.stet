@@ -27,7 +27,7 @@ pub fn grow_comb(entries: [Entry], edit rng: Rng, effort: Int = usual_effort) ->
 
   var best = current.placed, best_score = score_of(current)
   var kept = best, kept_score = best_score
-  for _ in 0..effort / entries.size {
+  for _ in 0..rounds_for(entries.size, effort) {
     tear_out_some(edit current, edit rng)
     grow(edit current, ease, edit rng)
     score = score_of(current)
@@ -48,6 +48,11 @@ pub fn grow_comb(entries: [Entry], edit rng: Rng, effort: Int = usual_effort) ->
   left_over = current.unused_words()
   if not left_over.is_empty() { fail LeftOver { words: left_over } }
   current.to_comb()
+}
+
+// A short list has few combs to try.
+fn rounds_for(word_count: Int, effort: Int) -> Int {
+  min(effort / word_count, 100 * word_count.pow(2))
 }
 
 // A looser comb is sometimes kept, so that the search can get out of a dead end.

@@ -1,23 +1,44 @@
-// The command: reads the editor's list, makes the puzzle, and reports what went wrong.
+// The command: reads the editor's list, makes the puzzle, and saves it with its key.
 import cli
 import io
 import random
 import ./grow
+import ./page
 import ./puzzle { Puzzle }
 import ./words
 
-// Makes a honeycomb crossword.
+// Makes a honeycomb crossword, and saves it as puzzle.svg and key.svg.
 data Options {
-  list: cli.File,  // a six-letter word and its clue on each line
-  seed: Int = 1,   // another number gives another puzzle
+  list: cli.File,                              // a six-letter word and its clue on each line
+  folder: cli.File,                            // where to save the two pictures
+  title: Text = "Words Around the Honeycomb",  // the heading of both pages
+  seed: Int = 1,                               // another number gives another puzzle
 }
 
-Options is cli.Cli { list as "WORDS" }
+Options is cli.Cli { list as "WORDS", folder as "FOLDER" }
+
+type ListIsOutput {}
 
 fn run(options: Options) {
-  entries = words.parse_list(io.read_text(options.list.path()))
+  (list, folder) = (options.list.path(), options.folder.path())
+  if io.is_same_file(list, "{folder}/puzzle.svg") or io.is_same_file(list, "{folder}/key.svg") {
+    fail ListIsOutput {}
+  }
+
+  entries = words.parse_list(io.read_text(list))
   var rng = random.new(options.seed)
-  Console.print(summary(Puzzle(grow.grow_comb(entries, edit rng))))
+  made = Puzzle(grow.grow_comb(entries, edit rng))
+  save(folder, page.render(made, :puzzle, options.title), page.render(made, :key, options.title))
+  Console.print(summary(made))
+}
+
+// The old key goes first, so that a run that's cut short can't leave it beside the new puzzle.
+fn save(folder: Path, puzzle_svg: Str, key_svg: Str) {
+  io.make_folders(folder)
+  _lock = io.lock("{folder}/")
+  io.remove("{folder}/key.svg")
+  io.save("{folder}/puzzle.svg", puzzle_svg)
+  io.save("{folder}/key.svg", key_svg)
 }
 
 fn summary(made: Puzzle) -> Text {
@@ -43,6 +64,7 @@ fn main() -> u8 {
           word => "found no place where {words.text_of(word)} shares a letter with the comb"
         ),
       )
+      ListIsOutput(_) => report(2, ["a picture would be saved over the list of words"])
       io.Error(error) => report(2, ["{error}"])
     }
   }

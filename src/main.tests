@@ -1,5 +1,11 @@
 // These tests run the real main on a simulated machine.
-import server/scenarios { CommandResult, run_command }
+import sim
+import system { FakeDisk }
+import server/scenarios { CommandResult, check_concurrent, read_file, run_command, write_file }
+import ./proofread
+import ./samples { hive_list }
+
+const pair_list = "nectar Drink\npollen Dust\n"
 
 fn with_list(list: Str, scene: fn()) {
   scenarios.run(main, autostart: false, files: [("list", list)], scene)
@@ -9,34 +15,92 @@ fn refusal(exit_code: u8, message: Str) -> CommandResult {
   CommandResult { exit_code, stderr: "honeycomb: {message}\n" }
 }
 
+fn saved(name: Str) -> Text { read_file(name) else panic("the picture was saved") }
+
+fn solve_saved(list: Str) -> List<Text> {
+  proofread.solve(list, saved("out/puzzle.svg"), saved("out/key.svg"))
+}
+
 test "two words make a puzzle" with scenarios {
-  with_list("nectar Drink\npollen Dust\n", () => {
-    expect run_command("list") == CommandResult { stdout: "2 answers, 2 starter letters\n" }
+  with_list(pair_list, () => {
+    expect run_command("list out --title May")
+      == CommandResult { stdout: "2 answers, 2 starter letters\n" }
+    expect solve_saved(pair_list).sorted() == ["NECTAR", "POLLEN"]
+    expect saved("out/puzzle.svg").contains(">May</text>")
   })
+}
+
+test "a reader can solve the saved puzzle, and gets the saved key" with scenarios {
+  set_time_limit(120s)
+  count = each(1, 5, 19)
+  list = hive_list.lines()[1..=count].join("\n")
+  with_list(list, () => {
+    expect run_command("list out").exit_code == 0
+    expect solve_saved(list).size == count
+  })
+}
+
+test "the seed picks the puzzle, and mending a clue doesn't change it" with scenarios {
+  with_list(pair_list, () => {
+    _ = run_command("list a --seed 7")
+    _ = run_command("list b --seed 8")
+    write_file("list", pair_list.replace("Dust", "Gold"))
+    _ = run_command("list c --seed 7")
+    expect saved("a/key.svg") != saved("b/key.svg")
+    expect saved("a/key.svg").replace("Dust", "Gold") == saved("c/key.svg")
+  })
+}
+
+test "two runs at once leave a puzzle with its own key" with scenarios {
+  with_list("nectar Drink", () => check_concurrent("list out --seed 1", "list out --seed 2"))
+}
+
+fn disk_with_old_puzzle() -> FakeDisk {
+  var disk = FakeDisk.new()
+  for name in ["out/puzzle.svg", "out/key.svg"] { disk.files[name] = copy "old".bytes }
+  disk
+}
+
+test "whatever fails, a key is never left beside another puzzle"
+    with Fs, Disk, FileInfo, FileControl = disk_with_old_puzzle() {
+  always(
+    () => not Fs.files.has("out/key.svg")
+      or Fs.files.get("out/key.svg") == Fs.files.get("out/puzzle.svg"),
+    () => {
+      simulate(() => sim.with_crashes(() => {
+        save("out", "new", "new") catch _ {}
+      }))
+
+      Disk.restart(Sim.below(9))
+    },
+  )
 }
 
 test "a bad list is refused" with scenarios {
   with_list("", () => {
-    expect run_command("list") == refusal(1, "the list has no words")
-  })
-}
+    expect run_command("list out") == refusal(1, "the list has no words")
+    expect run_command("x out") == refusal(2, "\"x\": no such file or folder")
 
-test "each bad line has a message" with scenarios {
-  with_list("nectar\npollen\n", () => {
-    expect run_command("list")
+    write_file("list", "nectar\npollen\n")
+    expect run_command("list out")
       == refusal(1, "line 1: NECTAR has no clue\nhoneycomb: line 2: POLLEN has no clue")
-  })
-}
-
-test "a missing list is reported" with scenarios {
-  with_list("", () => {
-    expect run_command("x") == refusal(2, "\"x\": no such file or folder")
+    expect read_file("out/puzzle.svg") is none
   })
 }
 
 test "a word that fits nowhere is named" with scenarios {
   with_list("nectar Drink\nfizzly Sparkling\ndrones Males\n", () => {
-    expect run_command("list")
+    expect run_command("list out")
       == refusal(1, "found no place where FIZZLY shares a letter with the comb")
+  })
+}
+
+test "the list is never saved over" with scenarios {
+  name = each("out/puzzle.svg", "out/key.svg")
+  with_list("", () => {
+    write_file(name, pair_list)
+    expect run_command("{name} out")
+      == refusal(2, "a picture would be saved over the list of words")
+    expect saved(name) == pair_list
   })
 }
