@@ -61,6 +61,11 @@ pub fn Board.place(edit self, site: Site, move: Move) {
   @is_used[move.entry] = true
 }
 
+pub fn Board.remove(edit self, site: Site) {
+  move = @placed.swap_remove(site) else panic("only a filled site is emptied")
+  @is_used[move.entry] = false
+}
+
 // Goes back to some or all of the words that were placed at an earlier time.
 pub fn Board.reset_to(edit self, placed: Map<Site, Move>) {
   for _, move in @placed { @is_used[move.entry] = false }

@@ -2,17 +2,20 @@
 import cli
 import io
 import random
+import ./fill
 import ./grow
 import ./page
 import ./puzzle { Puzzle }
+import ./shape { Shape }
 import ./words
 
 // Makes a honeycomb crossword, and saves it as puzzle.svg and key.svg.
 data Options {
-  list: cli.File,                              // a six-letter word and its clue on each line
-  folder: cli.File,                            // where to save the two pictures
+  list: cli.File,  // a six-letter word and its clue on each line
+  folder: cli.File,  // where to save the two pictures
+  rows: Shape?,  // pick words for a regular comb, such as 3,4,3 (otherwise all are used)
   title: Text = "Words Around the Honeycomb",  // the heading of both pages
-  seed: Int = 1,                               // another number gives another puzzle
+  seed: Int = 1,  // another number gives another puzzle
 }
 
 Options is cli.Cli { list as "WORDS", folder as "FOLDER" }
@@ -27,7 +30,12 @@ fn run(options: Options) {
 
   entries = words.parse_list(io.read_text(list))
   var rng = random.new(options.seed)
-  made = Puzzle(grow.grow_comb(entries, edit rng))
+  filled = match options.rows {
+    some(outline) => fill.fill_comb(entries, outline, edit rng)
+    none => grow.grow_comb(entries, edit rng)
+  }
+
+  made = Puzzle(filled)
   save(folder, page.render(made, :puzzle, options.title), page.render(made, :key, options.title))
   Console.print(summary(made))
 }
@@ -47,6 +55,14 @@ fn summary(made: Puzzle) -> Text {
   "{answers}, {starters}"
 }
 
+fn explain(error: fill.FillError) -> Text {
+  match error {
+    :too_few_words(needed, found) => "those rows take {needed} words, and the list has {found}"
+    :impossible => "these words can't fill those rows; add words, or ask for a smaller comb"
+    :gave_up => "gave up on filling those rows; add words, or try a smaller comb or another seed"
+  }
+}
+
 fn report(exit_code: u8, messages: [Text]) -> u8 {
   for message in messages { io.print_error("honeycomb: {message}") }
   exit_code
@@ -64,6 +80,7 @@ fn main() -> u8 {
           word => "found no place where {words.text_of(word)} shares a letter with the comb"
         ),
       )
+      fill.FillError(error) => report(1, [explain(error)])
       ListIsOutput(_) => report(2, ["a picture would be saved over the list of words"])
       io.Error(error) => report(2, ["{error}"])
     }

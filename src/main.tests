@@ -3,7 +3,7 @@ import sim
 import system { FakeDisk }
 import server/scenarios { CommandResult, check_concurrent, read_file, run_command, write_file }
 import ./proofread
-import ./samples { hive_list }
+import ./samples { bank_list, hive_list }
 
 const pair_list = "nectar Drink\npollen Dust\n"
 
@@ -37,6 +37,23 @@ test "a reader can solve the saved puzzle, and gets the saved key" with scenario
   with_list(list, () => {
     expect run_command("list out").exit_code == 0
     expect solve_saved(list).size == count
+  })
+}
+
+test "--rows picks words for a regular comb" with scenarios {
+  with_list(bank_list, () => {
+    expect run_command("list out --rows 3,4,3 --seed {each(1..=3)}").exit_code == 0
+    expect solve_saved(bank_list).size == 10
+  })
+}
+
+test "rows that can't be filled are refused" with scenarios {
+  with_list("nectar Drink\nfizzly Sparkling\n", () => {
+    expect run_command("list out --rows 2,2147483647")
+      == refusal(1, "those rows take 2147483649 words, and the list has 2")
+    expect run_command("list out --rows 2")
+      == refusal(1, "these words can't fill those rows; add words, or ask for a smaller comb")
+    expect run_command("list out --rows 0").exit_code == 2
   })
 }
 

@@ -11,6 +11,7 @@ pub fn word(text: Str) -> Word {
 pub fn entry(text: Str) -> Entry { Entry { word: word(text), clue: "A clue" } }
 
 pub const hive_list: Str = embed "../examples/hive.txt"
+pub const bank_list: Str = embed "../examples/bank.txt"
 
 pub fn clockwise(text: Str, column: i32, row: i32, start: Side) -> Answer {
   Answer {
