@@ -13,8 +13,8 @@ pub data LeftOver { words: List<Word> }
 // The rounds of regrowing, times the number of words. More gives slightly tighter combs.
 const usual_effort = 500_000
 
-// Lower is better, and earlier fields count first.
-data Score { left_over: Int, open_sides: Int, spread: Int }
+// Lower is better, and `left_over` counts first.
+data Score { left_over: Int, looseness: Int }
 
 Score is Ordered
 
@@ -58,7 +58,7 @@ fn rounds_for(word_count: Int, effort: Int) -> Int {
 // A looser comb is sometimes kept, so that the search can get out of a dead end.
 fn is_worth_keeping(score: Score, before: Score, edit rng: Rng) -> Bool {
   if score.left_over != before.left_over { return score.left_over < before.left_over }
-  rng.chance((F64(before.open_sides - score.open_sides) * 1.5).exp())
+  rng.chance((F64(before.looseness - score.looseness) / 4.0).exp())
 }
 
 // How common each word's letters are in the list.
@@ -138,9 +138,9 @@ fn remoteness(site: Site, from: Hexagon) -> Int {
 fn score_of(current: Board) -> Score {
   sites = current.placed.keys()
   middle = middle_of(sites)
-  Score {
-    left_over: current.entries.size - sites.size,
-    open_sides: sites.sum(site => 6 - current.neighbor_count(site)),
-    spread: sites.sum(site => remoteness(site, middle)),
-  }
+  open_sides = sites.sum(site => 6 - current.neighbor_count(site))
+  spread = sites.sum(site => remoteness(site, middle)) / sites.size
+
+  // Shared letters alone would favor a sprawling comb. These weights were chosen by eye.
+  Score { left_over: current.entries.size - sites.size, looseness: 4 * open_sides + spread }
 }

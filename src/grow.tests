@@ -17,7 +17,7 @@ test "every word is used with its own clue, in a comb of one piece" (seed: u32, 
 
 // A straggling chain of these 19 words would share 18 cells, and long searches reach 31.
 test "the comb is tight" {
-  filled = grown(words.parse_list(hive_list), seed: 1, effort: 20_000)
+  filled = grown(words.parse_list(hive_list), seed: 1, effort: usual_effort)
   expect joints_of(filled.answers).size >= 29
 }
 
