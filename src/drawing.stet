@@ -2,7 +2,7 @@
 import markup
 
 import ./comb { Answer }
-import ./grid { Hexagon, Site }
+import ./grid { Hexagon }
 import ./puzzle { Puzzle }
 
 pub type Sheet = puzzle | key
@@ -19,6 +19,7 @@ const border = 6
 // The colors differ in brightness too, since a newsletter is often printed in gray.
 pub const ink = "#3b2506"
 const wax = "#b97a0c"
+const sealed_wax = "#d4951e"
 const honey = "#f8c238"
 const pale_honey = "#fde9b0"
 
@@ -40,7 +41,11 @@ pub fn draw_comb(made: Puzzle, sheet: Sheet) -> Drawing {
     if is_starter or sheet is :key { parts.push(letter(cell, letters[cell], is_starter)) }
   }
 
-  for site in holes(answers) { parts.push(bee_cell(site.center())) }
+  taken = Set.of(cells + answers.map(answer => answer.site.center()))
+  for gap in gaps(taken) {
+    parts.push(if touching(gap, taken) >= 5 { bee_cell(gap) } else { hexagon(gap, sealed_wax) })
+  }
+
   for at, answer in answers {
     parts.push(number_cell(answer.site.center(), at + 1))
     if sheet is :key { parts.push(arrow(answer)) }
@@ -62,12 +67,24 @@ fn extent(values: [Int], margin: Int) -> (Int, Int) {
 
 fn point_of(at: Hexagon) -> Point { Point { x: at.x * half_width, y: at.y * row_height } }
 
-// Empty sites with cells all around, which would look like one more cell if they were left blank.
-fn holes(answers: [Answer]) -> List<Site> {
-  filled = Set.of(answers.map(answer => answer.site))
-  filled
-    .map(site => site.neighbor(0))
-    .filter(site => not filled.has(site) and site.neighbors().all(other => filled.has(other)))
+// The holes and narrow inlets of a comb. Left blank, they would look like cells to write in, so
+// they're sealed with wax.
+fn gaps(taken: Set<Hexagon>) -> List<Hexagon> {
+  var drawn = taken, sealed = List<Hexagon>(), waiting = taken.keys()
+  while waiting.pop() is some(at) {
+    for neighbor in at.neighbors() {
+      if touching(neighbor, drawn) >= 4 and drawn.add(neighbor) {
+        sealed.push(neighbor)
+        waiting.push(neighbor)
+      }
+    }
+  }
+
+  sealed
+}
+
+fn touching(at: Hexagon, others: Set<Hexagon>) -> Int {
+  at.neighbors().count(neighbor => others.has(neighbor))
 }
 
 fn hexagon(at: Hexagon, color: Str) -> Html {
@@ -105,7 +122,7 @@ fn arrow(answer: Answer) -> Html {
 
 fn bee_cell(at: Hexagon) -> Html {
   Point { x, y } = point_of(at)
-  "{hexagon(at, wax)}<g transform='translate({x} {y + 3}) rotate(-15)'>{bee()}</g>\n"
+  "{hexagon(at, sealed_wax)}<g transform='translate({x} {y + 3}) rotate(-15)'>{bee()}</g>\n"
 }
 
 // A bee about 36 units long, which faces right.

@@ -1,4 +1,5 @@
 import ./comb { Comb }
+import ./grid { Site }
 import ./samples { clockwise }
 
 fn drawn(answers: [Answer], sheet: Sheet) -> Text {
@@ -18,10 +19,17 @@ test "the drawing has room for its cells" {
   expect draw_comb(lone, :puzzle) is Drawing { width: 168, height: 162, .. }
 }
 
-test "an empty site is a hole only if it's closed on all six sides" {
-  middle = Site { column: 0, row: 0 }
-  around = middle.neighbors().map(site => clockwise("nectar", site.column, site.row, start: 0))
-  expect holes(around) == [middle]
-  expect holes(around[1..]).is_empty()
-  expect holes(around + [clockwise("nectar", 0, 0, start: 0)]).is_empty()
+fn gaps_among(sites: [Site]) -> List<Hexagon> {
+  gaps(Set.of(sites.flat_map(site => site.cells().map(cell => cell) + [site.center()])))
+}
+
+test "holes and inlets are sealed, and a solid comb has none" {
+  (left, right) = (Site { column: 0, row: 0 }, Site { column: 1, row: 0 })
+  around = left.neighbors()
+  expect gaps_among(around) == [left.center()]
+  expect Set.of(gaps_among(around[1..])) == Set.of([left.center(), left.cell(0)])
+  expect gaps_among(around[..] + [left]).is_empty()
+
+  around_both = (around[..] + right.neighbors()[..]).filter(site => site != left and site != right)
+  expect Set.of(gaps_among(around_both)) == Set.of([left.center(), left.cell(0), right.center()])
 }

@@ -25,6 +25,10 @@ table step_down(side: Side) -> Int {
   4 or 5 => -1
 }
 
+pub fn Hexagon.neighbors(self) -> [Hexagon; 6] {
+  arrays.filled_by(side => Hexagon { x: @x + step_across(side), y: @y + step_down(side) })
+}
+
 pub fn Site.center(self) -> Hexagon {
   Hexagon { x: 4 * Int(@column) + 2 * Int(@row), y: 2 * Int(@row) }
 }
