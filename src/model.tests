@@ -36,3 +36,12 @@ pub fn expect_fair(circles: [Circle], starters: Map<Spot, Char>, key: Map<Spot, 
     expect ways_to_enter(circles, starters.filter((other, _) => other != spot)).size > 1
   }
 }
+
+// Whether `count` of the key's letters, or fewer, can rule out all of these other ways.
+pub fn can_rule_out(others: [Map<Spot, Char>], key: Map<Spot, Char>, count: Int) -> Bool {
+  other = others.first() else return count >= 0
+  count > 0 and key.any((spot, letter) => {
+    other[spot] != letter
+      and can_rule_out(others.filter(way => way[spot] == letter), key, count - 1)
+  })
+}

@@ -5,7 +5,8 @@ import ./grid { Hexagon }
 import ./ring { Ring, rings_of, spells }
 import ./solver
 
-// Real words take a dozen rounds or so. Only a list with very few different letters runs out.
+// Words with few different letters can have a huge number of ambiguities, so the search for the
+// fewest starters stops after this many second ways.
 const proposal_rounds = 50
 
 // Whether a solver who has answered every clue could write these rings in an empty comb.

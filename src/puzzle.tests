@@ -1,6 +1,7 @@
 import arrays
 import random
 import ./comb { Answer }
+import ./grow
 import ./grid { Site }
 import ./model { Circle, Spot }
 import ./ring { Placement }
@@ -11,7 +12,7 @@ fn puzzle_of(answers: [Answer]) -> Puzzle {
   Puzzle(Comb.of(answers) else panic("the test's answers agree"))
 }
 
-fn expect_fair(puzzle: Puzzle) {
+fn circles_and_key(puzzle: Puzzle) -> (List<Circle>, Map<Spot, Char>) {
   var circles = List<Circle>(), key = Map<Spot, Char>()
   for at, answer in puzzle.comb.answers {
     cells = answer.site.cells().map(cell => (cell.x, cell.y))
@@ -19,6 +20,11 @@ fn expect_fair(puzzle: Puzzle) {
     circles.push(Circle { word: answer.entry.word.map(letter => letter), cells })
   }
 
+  (circles, key)
+}
+
+fn expect_fair(puzzle: Puzzle) {
+  (circles, key) = circles_and_key(puzzle)
   starters = key.filter(((x, y), _) => puzzle.starters.has(Hexagon { x, y }))
   expect starters.size == puzzle.starters.size
   model.expect_fair(circles, starters, key)
@@ -68,4 +74,16 @@ test "the model finds every puzzle fair" (seed: u32, letter_count: LetterCount) 
   }
 
   expect_fair(puzzle_of(answers))
+}
+
+// With no effort the comb is loose, and so has more ambiguities than usual.
+test "with real words, no other choice of cells would need fewer starters" (seed: u32) {
+  var rng = random.new(seed)
+  entries = rng.sample(words.parse_list(samples.bank_list), rng.between(1, 6))
+  puzzle = Puzzle(grow.grow_comb(entries, edit rng, effort: 0) catch grow.LeftOver(_) { return })
+  expect_fair(puzzle)
+
+  (circles, key) = circles_and_key(puzzle)
+  others = model.ways_to_enter(circles, Map()).filter(way => way != key)
+  expect not model.can_rule_out(others, key, puzzle.starters.size - 1)
 }

@@ -1,0 +1,36 @@
+#!/bin/sh
+# Runs the built program, $PROGRAM, on lists far beyond a newsletter's.
+set -eu
+
+# Prints $2 different words that are made of the letters in $1. 7919 is a prime, so its multiples
+# don't repeat until every word has been made.
+make_list() {
+  awk -v letters="$1" -v count="$2" 'BEGIN {
+    base = length(letters)
+    for (i = 0; i < count; i++) {
+      word = ""
+      n = i * 7919
+      for (place = 0; place < 6; place++) {
+        word = word substr(letters, n % base + 1, 1)
+        n = int(n / base)
+      }
+      print word, "Clue", i
+    }
+  }'
+}
+
+expect_answers() {
+  count=$1
+  shift
+  "$PROGRAM" list out "$@"
+  test "$(grep -c "class='number'" out/puzzle.svg)" = "$count"
+}
+
+make_list etaoinsrhldc 3000 > list
+expect_answers 3000
+expect_answers 100 --rows 10,10,10,10,10,10,10,10,10,10
+
+# Words of two letters fit almost anywhere, so their combs are the most ambiguous.
+make_list ab 64 > list
+expect_answers 64
+expect_answers 40 --rows 40
