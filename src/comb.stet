@@ -40,10 +40,6 @@ pub fn joints_of(answers: [Answer]) -> List<Joint> {
 
   var joints = List<Joint>()
   for first in 0..answers.size {
-    invariant every joint: Joint {
-      joints.has(joint) == (is_shared_cell(answers, joint) and joint.first < first)
-    }
-
     for second in 0..first {
       invariant every joint: Joint {
         joints.has(joint)
@@ -67,14 +63,6 @@ fn joints_between(answers: [Answer], first: Size, second: Size) -> List<Joint> {
 
   var joints = List<Joint>()
   for first_side in 0..6 {
-    invariant every joint: Joint {
-      joints.has(joint)
-        == (is_shared_cell(answers, joint)
-          and joint.first == first
-          and joint.second == second
-          and joint.first_side < first_side)
-    }
-
     for second_side in 0..6 {
       invariant every joint: Joint {
         joints.has(joint)

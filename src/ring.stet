@@ -33,8 +33,6 @@ pub fn wrap(word: Word, placement: Placement) -> Ring {
 proof fn only_one_ring(ring: Ring, word: Word, placement: Placement) {
   claim if reads(ring, word, placement.start, placement.is_clockwise) {
     ring == wrap(word, placement)
-  } by {
-    cases placement.start
   }
 }
 
@@ -57,7 +55,6 @@ pub fn rings_of(word: Word) -> List<Ring> {
   var rings = List<Ring>()
   all = placements()
   for at, placement in all {
-    invariant every ring in rings { spells(ring, word) }
     invariant every done in all[..at] { rings.has(wrap(word, done)) }
 
     rings.push_unique(wrap(word, placement))

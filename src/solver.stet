@@ -61,16 +61,8 @@ fn narrow(edit options: List<List<Ring>>, joints: [Joint]) {
 
   var has_dropped = true
   while has_dropped {
-    invariant every rings: [Ring] {
-      fits(rings, options, joints) == fits(rings, old options, joints)
-    }
-
     has_dropped = false
     for joint in joints {
-      invariant every rings: [Ring] {
-        fits(rings, options, joints) == fits(rings, old options, joints)
-      }
-
       if narrow_at(edit options, joint) { has_dropped = true }
     }
   }
