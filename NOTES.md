@@ -13,3 +13,15 @@
 5. Every starter letter is needed: without it there would be a second way.
 6. The puzzle gives away nothing but its starters, and the key is the solution of that same puzzle.
 7. The comb is one piece, so no answer stands alone.
+
+## Other rules
+- A word is six letters of any alphabet, and is shown in capitals. É is one letter, and doesn't match E. Spaces, hyphens and digits are refused.
+- A list with a bad line, a missing clue or a repeated word is refused whole, and every such line is named.
+- Without `--rows`, a word that no place is found for stops the run and is named. It's never dropped silently.
+- With `--rows`, a failure says whether the words can't fill the shape or the search gave up. The search is limited by a count of steps and not by the clock.
+- Rows are centered. Where the grid doesn't allow that, as in 3,3,3, they're staggered.
+- A tight comb often needs no starter letters, and then it gets none.
+- Answers are numbered in reading order.
+- Holes and narrow inlets of the comb are drawn as dark cells, some with a bee, and take no letter.
+- The page is 800 pixels wide, or wider if the comb needs it, and as long as its clues.
+- The folder is made if it's missing, and an earlier puzzle.svg and key.svg there are replaced. A run that's cut short may leave a puzzle with no key.
