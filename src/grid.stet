@@ -1,7 +1,7 @@
 // The geometry of a comb. The plane is tiled with hexagons that stand on a point. Every second
 // hexagon of every second row is a site for a number, and all the others are cells for letters. So
 // each cell lies between two sites, and neighboring answers share exactly one letter.
-import arrays
+import ./six
 
 // The sides of a hexagon, counted clockwise from the right.
 pub type Side = Int where 0 <= it < 6
@@ -26,7 +26,7 @@ table step_down(side: Side) -> Int {
 }
 
 pub fn Hexagon.neighbors(self) -> [Hexagon; 6] {
-  arrays.filled_by(side => Hexagon { x: @x + step_across(side), y: @y + step_down(side) })
+  six.of(side => Hexagon { x: @x + step_across(side), y: @y + step_down(side) })
 }
 
 pub fn Site.center(self) -> Hexagon {
@@ -41,7 +41,7 @@ pub fn Site.cell(self, side: Side) -> Hexagon {
   Hexagon { x: center.x + step_across(side), y: center.y + step_down(side) }
 }
 
-pub fn Site.cells(self) -> [Hexagon; 6] { arrays.filled_by(side => @cell(side)) }
+pub fn Site.cells(self) -> [Hexagon; 6] { six.of(side => @cell(side)) }
 
 // The site that shares the cell on this side.
 pub fn Site.neighbor(self, side: Side) -> Site {
@@ -49,7 +49,7 @@ pub fn Site.neighbor(self, side: Side) -> Site {
   Site { column: i32(@column + (step_across(side) - down) / 2), row: i32(@row + down) }
 }
 
-pub fn Site.neighbors(self) -> [Site; 6] { arrays.filled_by(side => @neighbor(side)) }
+pub fn Site.neighbors(self) -> [Site; 6] { six.of(side => @neighbor(side)) }
 
 // The same cell, as the neighbor on that side sees it.
 pub fn opposite(side: Side) -> Side { (side + 3) % 6 }

@@ -1,11 +1,11 @@
-import arrays
 import random
 import ./comb { Answer }
-import ./grow
 import ./grid { Site }
+import ./grow
 import ./model { Circle, Spot }
 import ./ring { Placement }
 import ./samples { clockwise }
+import ./six
 import ./words { Entry }
 
 fn puzzle_of(answers: [Answer]) -> Puzzle {
@@ -64,7 +64,7 @@ test "the model finds every puzzle fair" (seed: u32, letter_count: LetterCount) 
   var rng = random.new(seed), letters = Map<Hexagon, Char>(), answers = List<Answer>()
   for at in rng.sample([0, 1, 2, 3, 4, 5], rng.between(1, 3)) {
     site = Site { column: i32(at % 3), row: i32(at / 3) }
-    word: Ring = arrays.filled_by(side => {
+    word: Ring = six.of(side => {
       letters.get_or_insert(site.cell(side), Char(u8(65 + rng.below(letter_count))))
     })
 

@@ -1,6 +1,6 @@
 // The twelve ways to wrap a word around a number.
-import arrays
 import ./grid { Side }
+import ./six
 import ./words { Word }
 
 // The letters around a number, indexed by their side.
@@ -24,7 +24,7 @@ pub spec fn spells(ring: Ring, word: Word) -> Bool {
 pub fn wrap(word: Word, placement: Placement) -> Ring {
   claim reads(result, word, placement.start, placement.is_clockwise)
 
-  arrays.filled_by(side => {
+  six.of(side => {
     steps = if placement.is_clockwise { side - placement.start } else { placement.start - side }
     word[steps.floor_mod(6)]
   })

@@ -1,6 +1,6 @@
 // Reads the editor's list, which has a word and its clue on each line.
-import arrays
 import unicode
+import ./six
 
 // Six letters, in capitals.
 pub type Word = [Char; 6]
@@ -27,7 +27,7 @@ pub fn text_of(word: Word) -> Text {
 pub fn parse_word(written: Str) -> Word? {
   letters = unicode.nfc(written).char_list()
   if letters.size != 6 or not letters.all(unicode.is_letter) { return none }
-  arrays.filled_by(at => unicode.upper_char(letters[at]))
+  six.of(at => unicode.upper_char(letters[at]))
 }
 
 fn is_invisible(c: Char) -> Bool { c.is_space() or unicode.is_default_ignorable(c) }
