@@ -82,6 +82,59 @@ fn joints_between(answers: [Answer], first: Size, second: Size) -> List<Joint> {
   joints
 }
 
+// `is_in` puts each answer in a group or leaves it out. This says whether the group shares no cell
+// with the rest.
+spec fn stands_alone(answers: [Answer], is_in: [Bool]) -> Bool {
+  is_in.size == answers.size and every joint: Joint {
+    if is_shared_cell(answers, joint) { is_in[joint.first] == is_in[joint.second] }
+  }
+}
+
+// There's an answer, and a group can stand alone only if it has all the answers or none.
+spec fn is_one_piece(answers: [Answer]) -> Bool {
+  answers.size > 0 and every is_in: [Bool] {
+    if stands_alone(answers, is_in) {
+      every at in 0..answers.size { is_in[at] == is_in[0] }
+    }
+  }
+}
+
+// The first answer is reached, and no group that stands alone parts it from another that is.
+spec fn go_with_first(answers: [Answer], is_reached: [Bool]) -> Bool {
+  is_reached.size == answers.size > 0 and is_reached[0] and every is_in: [Bool] {
+    if stands_alone(answers, is_in) {
+      every at in 0..answers.size {
+        if is_reached[at] { is_in[at] == is_in[0] }
+      }
+    }
+  }
+}
+
+// Spreads out from the first answer, through the shared cells.
+fn are_all_joined(answers: [Answer], joints: [Joint]) -> Bool {
+  proved require every joint: Joint { joints.has(joint) == is_shared_cell(answers, joint) }
+  claim result == is_one_piece(answers)
+
+  if answers.is_empty() { return false }
+  var is_reached = List.filled(answers.size, false)
+  is_reached[0] = true
+  while joints.any(joint => is_reached[joint.first] != is_reached[joint.second]) {
+    invariant go_with_first(answers, is_reached)
+
+    for joint in joints {
+      invariant go_with_first(answers, is_reached)
+
+      if is_reached[joint.first] or is_reached[joint.second] {
+        is_reached[joint.first] = true
+        is_reached[joint.second] = true
+      }
+    }
+  }
+
+  prove stands_alone(answers, is_reached)
+  not is_reached.has(false)
+}
+
 // The answers are in the order of their numbers, and `key` has the letters around each.
 pub type Comb { pub readonly answers: List<Answer>, pub readonly key: List<Ring> }
   // Neighboring answers agree in every shared cell.
@@ -96,6 +149,8 @@ pub type Comb { pub readonly answers: List<Answer>, pub readonly key: List<Ring>
       @answers[i].entry.word != @answers[j].entry.word and @answers[i].site != @answers[j].site
     }
   }
+  // The comb is one piece, so no answer stands alone.
+  claim is_one_piece(@answers)
 
 // Numbers the answers in reading order. Returns none if they break one of a comb's rules.
 pub fn Comb.of(proposed: [Answer]) -> Comb? {
@@ -109,6 +164,8 @@ pub fn Comb.of(proposed: [Answer]) -> Comb? {
   }
 
   key = answers.map(answer => answer.ring())
-  if not joints_of(answers).all(joint => joint.is_kept_by(key)) { return none }
+  joints = joints_of(answers)
+  if not joints.all(joint => joint.is_kept_by(key)) { return none }
+  if not are_all_joined(answers, joints) { return none }
   Comb { answers, key }
 }

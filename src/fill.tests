@@ -17,7 +17,7 @@ test "any small shape is filled from the bank, in one piece" (
   made = filled(bank, lengths.map(length => "{length}").join(","), seed)
   expect made.answers.chunks_by(answer => answer.site.row).map(row => row.size) == lengths
   expect made.answers.all(answer => bank.has(answer.entry))
-  expect is_one_piece(made)
+  expect is_one_piece(made.answers)
 }
 
 test "the only three words that close a triangle are found" {

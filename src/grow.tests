@@ -12,7 +12,7 @@ test "every word is used with its own clue, in a comb of one piece" (seed: u32, 
   entries = words.parse_list(hive_list).first_items(count).sorted_by(entry => entry.word)
   filled = grown(entries, seed, effort: 100)
   expect filled.answers.map(answer => answer.entry).sorted_by(entry => entry.word) == entries
-  expect is_one_piece(filled)
+  expect is_one_piece(filled.answers)
 }
 
 // A straggling chain of these 19 words would share 18 cells, and long searches reach 31.
@@ -23,7 +23,7 @@ test "the comb is tight" {
 
 test "two words with nothing in common are joined through a third" {
   filled = grown(["abcdef", "ghijkl", "axxgxx"].map(entry), seed: each(0..10), effort: 100)
-  expect filled.answers.size == 3 and is_one_piece(filled)
+  expect filled.answers.size == 3 and is_one_piece(filled.answers)
 }
 
 // A cell lies between two numbers, so it can't join three words.

@@ -60,7 +60,10 @@ test "words that hold each other in place get no starters" {
 // So few letters make for many ambiguities, and for words that repeat themselves.
 type LetterCount = Int where 2 <= it <= 5
 
-test "the model finds every puzzle fair" (seed: u32, letter_count: LetterCount) {
+test "answers in one piece make a puzzle that the model finds fair" (
+  seed: u32,
+  letter_count: LetterCount,
+) {
   var rng = random.new(seed), letters = Map<Hexagon, Char>(), answers = List<Answer>()
   for at in rng.sample([0, 1, 2, 3, 4, 5], rng.between(1, 3)) {
     site = Site { column: i32(at % 3), row: i32(at / 3) }
@@ -73,7 +76,9 @@ test "the model finds every puzzle fair" (seed: u32, letter_count: LetterCount) 
     answers.push(Answer { site, entry: Entry { word, clue: "A clue" }, placement })
   }
 
-  expect_fair(puzzle_of(answers))
+  filled = Comb.of(answers)
+  expect (filled is not none) == samples.is_one_piece(answers)
+  if filled is some(whole) { expect_fair(Puzzle(whole)) }
 }
 
 // With no effort the comb is loose, and so has more ambiguities than usual.

@@ -1,5 +1,5 @@
 // Words, answers and checks that several tests use.
-import ./comb { Answer, Comb }
+import ./comb { Answer }
 import ./grid { Side, Site }
 import ./ring { Placement }
 import ./words { Entry, Word }
@@ -21,13 +21,13 @@ pub fn clockwise(text: Str, column: i32, row: i32, start: Side) -> Answer {
   }
 }
 
-pub fn is_one_piece(filled: Comb) -> Bool {
-  var reached = Set.of(filled.answers[0].site.cells())
-  for _ in filled.answers {
-    for answer in filled.answers {
+pub fn is_one_piece(answers: [Answer]) -> Bool {
+  var reached = Set.of(answers[0].site.cells())
+  for _ in answers {
+    for answer in answers {
       if answer.site.cells().any(cell => reached.has(cell)) { reached.extend(answer.site.cells()) }
     }
   }
 
-  filled.answers.all(answer => reached.has(answer.site.cell(0)))
+  answers.all(answer => reached.has(answer.site.cell(0)))
 }
