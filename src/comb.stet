@@ -135,6 +135,37 @@ fn are_all_joined(answers: [Answer], joints: [Joint]) -> Bool {
   not is_reached.has(false)
 }
 
+// No word is used twice, and no two answers circle the same number.
+spec fn has_no_repeats(answers: [Answer]) -> Bool {
+  every i in 0..answers.size {
+    every j in 0..i {
+      answers[i].entry.word != answers[j].entry.word and answers[i].site != answers[j].site
+    }
+  }
+}
+
+fn are_all_different(answers: [Answer]) -> Bool {
+  claim result == has_no_repeats(answers)
+
+  for i in 0..answers.size {
+    for j in 0..i {
+      if answers[i].entry.word == answers[j].entry.word or answers[i].site == answers[j].site {
+        return false
+      }
+    }
+  }
+
+  true
+}
+
+// Row by row from the top, and from left to right in each.
+spec fn is_in_reading_order(answers: [Answer]) -> Bool {
+  every at in 1..answers.size {
+    (before, after) = (answers[at - 1].site.center(), answers[at].site.center())
+    before.y < after.y or (before.y == after.y and before.x < after.x)
+  }
+}
+
 // The answers are in the order of their numbers, and `key` has the letters around each.
 pub type Comb { pub readonly answers: List<Answer>, pub readonly key: List<Ring> }
   // Neighboring answers agree in every shared cell.
@@ -143,29 +174,33 @@ pub type Comb { pub readonly answers: List<Answer>, pub readonly key: List<Ring>
   claim every at, answer in @answers {
     ring.reads(@key[at], answer.entry.word, answer.placement.start, answer.placement.is_clockwise)
   }
-  // No word is used twice, and no two answers circle the same number.
-  claim every i in 0..@answers.size {
-    every j in 0..i {
-      @answers[i].entry.word != @answers[j].entry.word and @answers[i].site != @answers[j].site
-    }
-  }
-  // The comb is one piece, so no answer stands alone.
+  claim has_no_repeats(@answers)
   claim is_one_piece(@answers)
+  claim is_in_reading_order(@answers)
 
 // Numbers the answers in reading order. Returns none if they break one of a comb's rules.
 pub fn Comb.of(proposed: [Answer]) -> Comb? {
-  answers = proposed.sorted_by(answer => (answer.site.row, answer.site.column))
-  for i in 0..answers.size {
-    for j in 0..i {
-      if answers[i].entry.word == answers[j].entry.word or answers[i].site == answers[j].site {
-        return none
-      }
-    }
-  }
+  // No answer is dropped, added or changed.
+  claim if result is some(made) { is_permutation(made.answers, proposed) }
 
+  // A good comb is never refused.
+  claim (result is not none) == keep_the_rules(in_reading_order(proposed))
+
+  answers = in_reading_order(proposed)
+  if not are_all_different(answers) { return none }
   key = answers.map(answer => answer.ring())
   joints = joints_of(answers)
   if not joints.all(joint => joint.is_kept_by(key)) { return none }
   if not are_all_joined(answers, joints) { return none }
   Comb { answers, key }
+}
+
+spec fn keep_the_rules(answers: [Answer]) -> Bool {
+  has_no_repeats(answers)
+    and is_one_piece(answers)
+    and agree(answers, answers.map(answer => answer.ring()))
+}
+
+fn in_reading_order(answers: [Answer]) -> List<Answer> {
+  answers.sorted_by(answer => (answer.site.row, answer.site.column))
 }

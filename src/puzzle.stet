@@ -33,6 +33,9 @@ spec fn has_one_way(filled: Comb, starters: Cells, except: Hexagon?) -> Bool {
   }
 }
 
+// `has_one_way` rules out a second solution, and this shows that there's a first.
+pub proof fn key_is_a_solution(filled: Comb) { claim is_way_to_enter(filled, filled.key) }
+
 pub type Puzzle { pub readonly comb: Comb, pub readonly starters: Cells }
   // With the starters, the key is the only way to enter the answers.
   claim has_one_way(@comb, @starters, except: none)
