@@ -16,6 +16,8 @@ pub type Board {
 }
 
 pub fn Board.new(entries: [Entry]) -> Board {
+  claim result.entries == entries
+
   var moves = List<Move>(), moves_with = Map<(Side, Char), List<Move>>()
   for at, entry in entries {
     for placement in ring.placements() {
@@ -73,21 +75,35 @@ pub fn Board.reset_to(edit self, placed: Map<Site, Move>) {
   for site, move in placed { @place(site, move) }
 }
 
+// This looks at what's placed, so that a slip in `is_used` can't drop a word unnoticed.
 pub fn Board.unused_words(self) -> List<Word> {
+  claim if result.is_empty() {
+    every at in 0..@entries.size {
+      any _, move in @placed { move.entry == at }
+    }
+  }
+
+  used = Set.of(@placed.map((_, move) => move.entry))
   var unused = List<Word>()
   for at, entry in @entries {
-    if not @is_used[at] { unused.push(entry.word) }
+    if not used.has(at) { unused.push(entry.word) }
   }
 
   unused
 }
 
 pub fn Board.to_comb(self) -> Comb {
+  claim result.answers.size == @placed.size
+  claim every answer in result.answers { @entries.has(answer.entry) and @placed.has(answer.site) }
+  claim every site, move in @placed {
+    any answer in result.answers { answer.site == site and answer.entry == @entries[move.entry] }
+  }
+
   answers = @placed.map((site, move) => Answer {
     site,
     entry: @entries[move.entry],
     placement: move.placement,
   })
 
-  Comb.of(answers) else panic("a board only offers moves that fit")
+  Comb.of(answers) else panic("the searches make only moves that fit, and keep to one piece")
 }

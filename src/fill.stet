@@ -25,6 +25,11 @@ pub fn fill_comb(
   edit rng: Rng,
   effort: Int = usual_effort,
 ) -> Comb {
+  // Each answer is a word of the list, with its own clue.
+  claim if succeeds {
+    every answer in result.answers { entries.has(answer.entry) }
+  }
+
   if outline.size() > entries.size { fail FillError.too_few_words(outline.size(), entries.size) }
 
   // A bad early choice can take very long to back out of, so the search starts over now and then.

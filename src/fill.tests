@@ -14,7 +14,9 @@ test "any small shape is filled from the bank, in one piece" (
 ) {
   bank = words.parse_list(bank_list)
   lengths: List<Int> = [first] + more.first_items(2).map(length => Int(length))
-  made = filled(bank, lengths.map(length => "{length}").join(","), seed)
+  rows = lengths.map(length => "{length}").join(",")
+  made = filled(bank, rows, seed)
+  expect Shape.read(rows)?.sites() == made.answers.map(answer => answer.site)
   expect made.answers.chunks_by(answer => answer.site.row).map(row => row.size) == lengths
   expect made.answers.all(answer => bank.has(answer.entry))
   expect is_one_piece(made.answers)

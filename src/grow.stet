@@ -21,6 +21,17 @@ Score is Ordered
 pub fn grow_comb(entries: [Entry], edit rng: Rng, effort: Int = usual_effort) -> Comb {
   require not entries.is_empty()
 
+  // The comb has every word of the list, with its own clue, and no other.
+  claim if succeeds {
+    every entry in entries {
+      any answer in result.answers { answer.entry == entry }
+    }
+  }
+
+  claim if succeeds {
+    every answer in result.answers { entries.has(answer.entry) }
+  }
+
   ease = ease_of_each(entries)
   var current = Board(entries)
   grow(edit current, ease, edit rng)
