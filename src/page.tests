@@ -1,4 +1,5 @@
 import ./comb { Comb }
+import ./proofread
 import ./samples { clockwise }
 
 fn lone_puzzle(clue: Str) -> Puzzle {
@@ -25,4 +26,12 @@ test "the page grows to hold a long clue" {
   page.add_clues(["buzz ".repeat(80), "Short"])
   expect page.y == 10 * line_height + clue_gap
   expect page.parts[1].text().contains("x='{margin + 360 + number_width}' y='{line_height}'>Short<")
+}
+
+test "the key's dot and arrow show each of the twelve placements" {
+  var answer = clockwise("nectar", 0, 0, start: each(0..6))
+  answer.placement.is_clockwise = each(true, false)
+  made = Puzzle(Comb.of([answer]) else panic("one word is a comb"))
+  expect proofread.solve("nectar A clue", render(made, :puzzle, "May"), render(made, :key, "May"))
+    == ["NECTAR"]
 }
