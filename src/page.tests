@@ -1,4 +1,8 @@
+import random
+import unicode
 import ./comb { Comb }
+import ./legibility { expect_legible }
+import ./printout
 import ./proofread
 import ./samples { clockwise }
 
@@ -34,4 +38,38 @@ test "the key's dot and arrow show each of the twelve placements" {
   made = Puzzle(Comb.of([answer]) else panic("one word is a comb"))
   expect proofread.solve("nectar A clue", render(made, :puzzle, "May"), render(made, :key, "May"))
     == ["NECTAR"]
+}
+
+// The last has numbers of three digits. It is narrow because the model is very slow on wide blocks.
+test "the page grows with the comb, and a wide one has more columns of clues" {
+  set_time_limit(120s)
+  (columns, rows, width, clue_columns) =
+    each((6, 1, 800, 2), (7, 1, 872, 2), (11, 1, 1288, 3), (3, 34, 800, 2))
+  var rng = random.new(1)
+  answers = samples.block_of_answers(columns, rows, edit rng)
+  made = Puzzle(Comb.of(answers) else panic("the block's answers agree"))
+  (puzzle_svg, key_svg) = (render(made, :puzzle, "May"), render(made, :key, "May"))
+  list = answers.map(answer => "{words.text_of(answer.entry.word)} {answer.entry.clue}").join("\n")
+  expect proofread.solve(list, puzzle_svg, key_svg).size == columns * rows
+
+  sheet = printout.read(puzzle_svg)
+  expect sheet.image.width == F64(width)
+  expect Set.of(sheet.clues().map(clue => clue.number.get("x"))).size == clue_columns
+}
+
+fn expect_room_for(title: Str, clue: Str) {
+  for sheet in Sheet.all {
+    expect_legible(printout.read(render(lone_puzzle(clue), sheet, title)))
+  }
+}
+
+test "an empty, long or unbroken title or clue stays in its place" {
+  text =
+    each("", " ", "May\nJune", "Bumbling honeybees ".repeat(12), "W".repeat(90), "蜂".repeat(90))
+  expect_room_for(text, "Drink")
+  expect_room_for("May", "A {text}")
+}
+
+test "any title and clue stay in their places" (title: Text, clue: Text) {
+  expect_room_for(title, words.parse_list("nectar A {unicode.words(clue).join(" ")}")[0].clue)
 }

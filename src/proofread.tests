@@ -1,13 +1,8 @@
 // Solves the saved pictures as a reader would, by where things are on the page. It calls nothing of
 // the program's.
+import ./legibility { expect_legible }
 import ./model { Circle }
 import ./printout { Tile }
-import ./svg { Point }
-
-// Positive if `to` is clockwise from `from`, about the center.
-fn turn(center: Point, from: Point, to: Point) -> F64 {
-  (from.x - center.x) * (to.y - center.y) - (from.y - center.y) * (to.x - center.x)
-}
 
 // Puts a number's cells in the order that the key says to read them: from the one beside the dot,
 // and onward as the arrow points.
@@ -32,8 +27,8 @@ fn follow_arrow(number: Tile, cells: [Tile]) -> List<Tile> {
   // The head points onward, with its tip on the shaft's circle and its other corners astride it.
   tip = head.points.min_by(corner => (number.center.distance(corner) - reach).abs())
     else panic("the head has corners")
-  direction = turn(number.center, from, middle)
-  expect head.points.size == 3 and turn(number.center, to, tip) * direction > 0.0
+  direction = number.center.turn(from, middle)
+  expect head.points.size == 3 and number.center.turn(to, tip) * direction > 0.0
 
   step = if direction > 0.0 { 1 } else { 5 }
   List.filled_by(6, at => cells[(start + step * at) % 6])
@@ -43,6 +38,8 @@ fn follow_arrow(number: Tile, cells: [Tile]) -> List<Tile> {
 // Returns the answers.
 pub fn solve(list: Str, puzzle_svg: Str, key_svg: Str) -> List<Text> {
   (puzzle, key) = (printout.read(puzzle_svg), printout.read(key_svg))
+  expect_legible(puzzle)
+  expect_legible(key)
   expect puzzle.tiles.map(tile => tile.spot) == key.tiles.map(tile => tile.spot)
   (numbers, key_numbers) = (puzzle.numbered(), key.numbered())
   (clues, key_clues) = (puzzle.clues(), key.clues())

@@ -1,7 +1,9 @@
 // Words, answers and checks that several tests use.
+import random { Rng }
 import ./comb { Answer }
-import ./grid { Side, Site }
+import ./grid { Hexagon, Side, Site }
 import ./ring { Placement }
+import ./six
 import ./words { Entry, Word }
 
 pub fn word(text: Str) -> Word {
@@ -19,6 +21,22 @@ pub fn clockwise(text: Str, column: i32, row: i32, start: Side) -> Answer {
     entry: entry(text),
     placement: Placement { start, is_clockwise: true },
   }
+}
+
+// Made-up words that agree in their shared cells, in rows of the same length. Each has its own
+// clue.
+pub fn block_of_answers(columns: Int, rows: Int, edit rng: Rng) -> List<Answer> {
+  var letters = Map<Hexagon, Char>()
+  List.filled_by(columns * rows, at => {
+    site = Site { column: i32(at % columns - at / columns / 2), row: i32(at / columns) }
+    made_up: Word = six.of(side => {
+      letters.get_or_insert(site.cell(side), Char(u8(65 + rng.below(26))))
+    })
+
+    clue = "Clue {at}" + " and so on".repeat(rng.below(8))
+    placement = Placement { start: 0, is_clockwise: true }
+    Answer { site, entry: Entry { word: made_up, clue }, placement }
+  })
 }
 
 pub fn is_one_piece(answers: [Answer]) -> Bool {

@@ -5,11 +5,20 @@ pub data Point { x: F64, y: F64 }
 
 pub fn Point.distance(self, other: Point) -> F64 { (@x - other.x).hypot(@y - other.y) }
 
+// Positive if `to` is clockwise from `from`, as seen from here.
+pub fn Point.turn(self, from: Point, to: Point) -> F64 {
+  (from.x - @x) * (to.y - @y) - (from.y - @y) * (to.x - @x)
+}
+
 pub data Bounds { left: F64, top: F64, right: F64, bottom: F64 }
 
 pub fn bounds_of(points: [Point]) -> Bounds {
   (xs, ys) = (points.map(point => point.x).sorted(), points.map(point => point.y).sorted())
   Bounds { left: xs[0], top: ys[0], right: xs[xs.size - 1], bottom: ys[ys.size - 1] }
+}
+
+pub fn Bounds.has(self, point: Point) -> Bool {
+  @left < point.x < @right and @top < point.y < @bottom
 }
 
 pub fn Bounds.overlaps(self, other: Bounds) -> Bool {
@@ -88,11 +97,11 @@ fn read_tag(tag: Str, take attributes: Map<Text, Text>) -> Mark {
   Mark { tag: name, attributes, points: [], text: "" }
 }
 
+const entities = [("&lt;", "<"), ("&gt;", ">"), ("&quot;", "\""), ("&#39;", "'"), ("&#13;", "\r")]
+
 fn unescape(text: Str) -> Text {
   var plain: Text = text
-  for (entity, char) in [("&lt;", "<"), ("&gt;", ">"), ("&quot;", "\""), ("&#39;", "'")] {
-    plain = plain.replace(entity, char)
-  }
+  for (entity, char) in entities { plain = plain.replace(entity, char) }
 
   expect plain.count("&") == plain.count("&amp;")
   plain.replace("&amp;", "&")

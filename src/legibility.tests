@@ -1,0 +1,77 @@
+// What a reader needs of any sheet, whatever its puzzle. It calls nothing of the program's.
+import ./printout { Printout, Tile }
+import ./svg { Point }
+
+// A printer may lose the very edge.
+const smallest_margin = 20.0
+const smallest_font = 12
+
+pub fn expect_legible(sheet: Printout) {
+  expect_on_the_page(sheet)
+  expect_true_hexagons(sheet.tiles)
+  expect_nothing_overlaps(sheet)
+}
+
+fn expect_on_the_page(sheet: Printout) {
+  (width, height) = (sheet.image.width, sheet.image.height)
+  expect sheet.paper.bounds() == svg.Bounds { left: 0.0, top: 0.0, right: width, bottom: height }
+  for mark in sheet.image.marks[1..] {
+    bounds = mark.bounds()
+    expect smallest_margin <= bounds.left and bounds.right <= width - smallest_margin
+    expect smallest_margin <= bounds.top and bounds.bottom <= height - smallest_margin
+    if mark.tag == "text" {
+      expect (mark.get("font-size").to_int() else 0) >= smallest_font
+    }
+  }
+}
+
+// They're regular and of one size, none covers another, and each holds its contents.
+fn expect_true_hexagons(tiles: [Tile]) {
+  radius = tiles[0].radius()
+  for at, tile in tiles {
+    corners = tile.shape.points
+    expect corners.size == 6
+    for side, corner in corners {
+      expect (corner.distance(tile.center) - radius).abs() < 0.1
+      expect (corner.distance(corners[(side + 1) % 6]) - radius).abs() < 0.1
+    }
+
+    expect tiles[..at].all(other => other.center.distance(tile.center) > 1.73 * radius)
+    for mark in tile.contents {
+      expect mark.points.all(point => holds(tile, point))
+      if mark.tag == "text" {
+        expect tile.contents.count(other => other.points.any(point => mark.bounds().has(point)))
+          == 0
+      }
+    }
+  }
+}
+
+fn holds(tile: Tile, point: Point) -> Bool {
+  corners = tile.shape.points
+  turns = List.filled_by(6, side => corners[side].turn(corners[(side + 1) % 6], point))
+  turns.all(turn => turn > 0.0) or turns.all(turn => turn < 0.0)
+}
+
+// The heading is above the comb, which is centered, and the clues read down their columns below it.
+fn expect_nothing_overlaps(sheet: Printout) {
+  comb = svg.bounds_of(sheet.tiles.flat_map(tile => tile.shape.points))
+  expect (comb.left + comb.right - sheet.image.width).abs() <= 1.0
+
+  all_bounds = sheet.outside.map(mark => mark.bounds())
+  for at, mark in sheet.outside {
+    bounds = all_bounds[at]
+    if mark.get("class").starts_with("clue") {
+      expect bounds.top > comb.bottom
+    } else {
+      expect bounds.bottom < comb.top
+    }
+
+    if not mark.text.is_empty() {
+      expect all_bounds.count(other => other.overlaps(bounds)) == 1
+    }
+  }
+
+  numbers = sheet.clues().map(clue => clue.number.bounds())
+  expect numbers.map(bounds => (bounds.right.round(), bounds.top)).is_sorted()
+}
