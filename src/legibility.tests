@@ -1,6 +1,6 @@
 // What a reader needs of any sheet, whatever its puzzle. It calls nothing of the program's.
 import ./printout { Printout, Tile }
-import ./svg { Point }
+import ./svg { Mark, Point }
 
 // A printer may lose the very edge.
 const smallest_margin = 20.0
@@ -10,6 +10,7 @@ pub fn expect_legible(sheet: Printout) {
   expect_on_the_page(sheet)
   expect_true_hexagons(sheet.tiles)
   expect_nothing_overlaps(sheet)
+  expect_clear_in_gray(sheet)
 }
 
 fn expect_on_the_page(sheet: Printout) {
@@ -74,4 +75,45 @@ fn expect_nothing_overlaps(sheet: Printout) {
 
   numbers = sheet.clues().map(clue => clue.number.bounds())
   expect numbers.map(bounds => (bounds.right.round(), bounds.top)).is_sorted()
+}
+
+// A newsletter is often printed in gray, so only brightness counts. The cells to write in are
+// nearly white and have borders, the numbers are on a darker color, and what takes no letter is
+// darker still.
+fn expect_clear_in_gray(sheet: Printout) {
+  paper = brightness(sheet.paper.get("fill"))
+  expect paper == 100
+  for mark in sheet.outside {
+    if mark.tag == "text" { expect_stands_out(mark, paper) }
+  }
+
+  numbers = sheet.numbered()
+  for tile in sheet.tiles {
+    fill = brightness(tile.shape.get("fill"))
+    if tile.has_number() {
+      expect 70 <= fill <= 85
+      for mark in tile.contents { expect_stands_out(mark, fill) }
+    } else if numbers.any(number => number.touches(tile)) {
+      expect fill >= 90 and brightness(tile.shape.get("stroke")) <= 60
+      expect tile.shape.get("stroke-width").to_float() is some(width) and 1.0 <= width <= 6.0
+      expect tile.contents.all(mark => mark.tag == "text")
+      for mark in tile.contents { expect_stands_out(mark, fill) }
+    } else {
+      expect fill <= 65 and tile.text().is_empty()
+    }
+  }
+}
+
+fn expect_stands_out(mark: Mark, background: Int) {
+  color = if mark.get("fill") == "none" { mark.get("stroke") } else { mark.get("fill") }
+  expect background - brightness(color) >= 50
+}
+
+// From 0 for black to 100 for white, of a color such as #fff or #f8c238.
+fn brightness(color: Str) -> Int {
+  digits = color.strip_prefix("#") else panic("a color is in hexadecimal")
+  size = digits.size / 3
+  [red, green, blue] = digits.bytes.chunks(size).filter_map(part => part.parse_digits(16))[..]
+    else panic("a color has three parts")
+  (30 * Int(red) + 59 * Int(green) + 11 * Int(blue)) / (16.pow(size) - 1)
 }

@@ -1,8 +1,9 @@
 import random
 import unicode
 import ./comb { Comb }
+import ./grid { Site }
 import ./legibility { expect_legible }
-import ./printout
+import ./printout { Printout }
 import ./proofread
 import ./samples { clockwise }
 
@@ -10,6 +11,15 @@ fn lone_puzzle(clue: Str) -> Puzzle {
   var answer = clockwise("nectar", 0, 0, start: 0)
   answer.entry.clue = clue
   Puzzle(Comb.of([answer]) else panic("one word is a comb"))
+}
+
+// Proofreads both sheets for these answers, and returns the puzzle's.
+fn proofread_puzzle(answers: [Answer]) -> Printout {
+  made = Puzzle(Comb.of(answers) else panic("the test's answers agree"))
+  (puzzle_svg, key_svg) = (render(made, :puzzle, "May"), render(made, :key, "May"))
+  list = answers.map(answer => "{words.text_of(answer.entry.word)} {answer.entry.clue}").join("\n")
+  expect proofread.solve(list, puzzle_svg, key_svg).size == answers.size
+  printout.read(puzzle_svg)
 }
 
 test "only the key names the answer" {
@@ -35,9 +45,7 @@ test "the page grows to hold a long clue" {
 test "the key's dot and arrow show each of the twelve placements" {
   var answer = clockwise("nectar", 0, 0, start: each(0..6))
   answer.placement.is_clockwise = each(true, false)
-  made = Puzzle(Comb.of([answer]) else panic("one word is a comb"))
-  expect proofread.solve("nectar A clue", render(made, :puzzle, "May"), render(made, :key, "May"))
-    == ["NECTAR"]
+  _ = proofread_puzzle([answer])
 }
 
 // The last has numbers of three digits. It is narrow because the model is very slow on wide blocks.
@@ -46,13 +54,7 @@ test "the page grows with the comb, and a wide one has more columns of clues" {
   (columns, rows, width, clue_columns) =
     each((6, 1, 800, 2), (7, 1, 872, 2), (11, 1, 1288, 3), (3, 34, 800, 2))
   var rng = random.new(1)
-  answers = samples.block_of_answers(columns, rows, edit rng)
-  made = Puzzle(Comb.of(answers) else panic("the block's answers agree"))
-  (puzzle_svg, key_svg) = (render(made, :puzzle, "May"), render(made, :key, "May"))
-  list = answers.map(answer => "{words.text_of(answer.entry.word)} {answer.entry.clue}").join("\n")
-  expect proofread.solve(list, puzzle_svg, key_svg).size == columns * rows
-
-  sheet = printout.read(puzzle_svg)
+  sheet = proofread_puzzle(samples.block_of_answers(columns, rows, edit rng))
   expect sheet.image.width == F64(width)
   expect Set.of(sheet.clues().map(clue => clue.number.get("x"))).size == clue_columns
 }
@@ -72,4 +74,31 @@ test "an empty, long or unbroken title or clue stays in its place" {
 
 test "any title and clue stay in their places" (title: Text, clue: Text) {
   expect_room_for(title, words.parse_list("nectar A {unicode.words(clue).join(" ")}")[0].clue)
+}
+
+test "the note says whether there's no starter, one or several" {
+  (text, given, opening) = each(
+    ("zzzzzz", 0, "You need no starter"),
+    ("banana", 1, "One letter is given"),
+    ("nectar", 2, "With the 2 letters"),
+  )
+
+  sheet = proofread_puzzle([clockwise(text, 0, 0, start: 0)])
+  expect sheet.letters().size == given and sheet.notes()[2].starts_with(opening)
+}
+
+// How many hexagons are sealed when these answers are left out of a block of nine.
+fn sealed_without(missing: [Site]) -> Int {
+  var rng = random.new(1)
+  block = samples.block_of_answers(3, 3, edit rng)
+  sheet = proofread_puzzle(block.filter(answer => not missing.has(answer.site)))
+  numbers = sheet.numbered()
+  sheet.tiles.count(tile => not numbers.any(number => number == tile or number.touches(tile)))
+}
+
+test "a hole and an inlet are drawn, and can't be taken for cells" {
+  (middle, edge) = (Site { column: 1, row: 1 }, Site { column: 1, row: 0 })
+  expect sealed_without([]) == 0
+  expect sealed_without([middle]) == 1
+  expect sealed_without([middle, edge]) == 3  // two numbers, and the cell between them
 }

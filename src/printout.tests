@@ -76,6 +76,14 @@ pub fn Printout.letters(self) -> Map<Spot, Char> {
   letters
 }
 
+// The lines in italics, from the top down.
+pub fn Printout.notes(self) -> List<Text> {
+  @outside
+    .filter(mark => mark.get("font-style") == "italic")
+    .sorted_by(mark => mark.center().y)
+    .map(mark => mark.text)
+}
+
 // A clue begins just to the right of its number, and each further line is just below the last.
 pub fn Printout.clues(self) -> List<Clue> {
   var clues = List<Clue>()

@@ -2,7 +2,7 @@
 // the program's.
 import ./legibility { expect_legible }
 import ./model { Circle }
-import ./printout { Tile }
+import ./printout { Printout, Tile }
 
 // Puts a number's cells in the order that the key says to read them: from the one beside the dot,
 // and onward as the arrow points.
@@ -34,12 +34,30 @@ fn follow_arrow(number: Tile, cells: [Tile]) -> List<Tile> {
   List.filled_by(6, at => cells[(start + step * at) % 6])
 }
 
+// The lines that tell the reader what to do have to be true of this puzzle.
+fn expect_true_notes(puzzle: Printout, key: Printout) {
+  given = puzzle.letters().size
+  expect puzzle.notes() == [
+    "Write each six-letter answer in the six cells around its number.",
+    "It may begin in any of them, and run clockwise or counterclockwise.",
+    match given {
+      0 => "You need no starter letters: the answers fit in just one way."
+      1 => "One letter is given, and with it the answers fit in just one way."
+      else => "With the {given} letters given, the answers fit in just one way."
+    },
+  ]
+
+  expect key.notes()
+    == ["Solution", "Each answer begins in the cell beside its dot, and follows the arrow."]
+}
+
 // Answers the clues from the editor's list, solves the puzzle, and compares that with the key.
 // Returns the answers.
 pub fn solve(list: Str, puzzle_svg: Str, key_svg: Str) -> List<Text> {
   (puzzle, key) = (printout.read(puzzle_svg), printout.read(key_svg))
   expect_legible(puzzle)
   expect_legible(key)
+  expect_true_notes(puzzle, key)
   expect puzzle.tiles.map(tile => tile.spot) == key.tiles.map(tile => tile.spot)
   (numbers, key_numbers) = (puzzle.numbered(), key.numbered())
   (clues, key_clues) = (puzzle.clues(), key.clues())
@@ -63,6 +81,14 @@ pub fn solve(list: Str, puzzle_svg: Str, key_svg: Str) -> List<Text> {
     answers.push(answer)
   }
 
-  model.expect_fair(circles, puzzle.letters(), key.letters())
+  starters = puzzle.letters()
+  model.expect_fair(circles, starters, key.letters())
+
+  // The key shows in bold which of its letters were given.
+  for tile in key.tiles {
+    if tile.has_number() { continue }
+    expect tile.contents.any(mark => mark.get("font-weight") == "bold") == starters.has(tile.spot)
+  }
+
   answers
 }
