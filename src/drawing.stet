@@ -1,7 +1,7 @@
 // Draws a comb in SVG, in units of its own.
 import markup
 
-import ./comb { Answer }
+import ./comb { Answer, Comb }
 import ./grid { Hexagon }
 import ./puzzle { Puzzle }
 
@@ -25,21 +25,55 @@ const pale_honey = "#fde9b0"
 
 data Point { x: Int, y: Int }
 
-pub fn draw_comb(made: Puzzle, sheet: Sheet) -> Drawing {
-  answers = made.comb.answers
-  var letters = Map<Hexagon, Char>()
-  for at, answer in answers {
-    for side, cell in answer.site.cells() { letters[cell] = made.comb.key[at][side] }
+// Whether an answer has this letter in this cell.
+spec fn is_in_key(filled: Comb, cell: Hexagon, shown: Char) -> Bool {
+  any at in 0..filled.answers.size {
+    any side in 0..6 {
+      filled.answers[at].site.cell(side) == cell and filled.key[at][side] == shown
+    }
   }
+}
+
+fn letters_of(filled: Comb) -> Map<Hexagon, Char> {
+  claim every cell, shown in result { is_in_key(filled, cell, shown) }
+  claim every answer in filled.answers {
+    every side in 0..6 { result.has(answer.site.cell(side)) }
+  }
+
+  var letters = Map<Hexagon, Char>()
+  for at, answer in filled.answers {
+    for side in 0..6 { letters[answer.site.cell(side)] = filled.key[at][side] }
+  }
+
+  letters
+}
+
+pub fn draw_comb(made: Puzzle, sheet: Sheet) -> Drawing {
+  // Each letter that's drawn is the solution's, in its own cell.
+  claim before letter(cell, shown, _) { is_in_key(made.comb, cell, shown) }
+
+  // The puzzle has no letter but its starters, and no arrow.
+  claim before letter(cell, _, _) { sheet is :key or made.starters.has(cell) }
+  claim before arrow(_) { sheet is :key }
+
+  // No starter is left out, and the key has a letter in every cell.
+  claim every answer in made.comb.answers {
+    every side in 0..6 {
+      cell = answer.site.cell(side)
+      if sheet is :key or made.starters.has(cell) { letter(at: cell) called }
+    }
+  }
+
+  answers = made.comb.answers
+  letters = letters_of(made.comb)
 
   // The cells are drawn in reading order, so that the file's order says nothing about the answers.
   cells = letters.keys().sorted_by(cell => (cell.y, cell.x))
-  var parts = List<Html>()
-  for cell in cells {
-    is_starter = made.starters.has(cell)
-    parts.push(hexagon(cell, if is_starter { pale_honey } else { "#fff" }))
-    if is_starter or sheet is :key { parts.push(letter(cell, letters[cell], is_starter)) }
+  prove every answer in answers {
+    every side in 0..6 { cells.has(answer.site.cell(side)) }
   }
+
+  var parts = draw_cells(cells, letters, made.starters, sheet)
 
   taken = Set.of(cells + answers.map(answer => answer.site.center()))
   for gap in gaps(taken) {
@@ -58,6 +92,30 @@ pub fn draw_comb(made: Puzzle, sheet: Sheet) -> Drawing {
     {parts}</g>
     """
   Drawing { svg, width: right - left, height: bottom - top }
+}
+
+fn draw_cells(
+  cells: [Hexagon],
+  letters: Map<Hexagon, Char>,
+  starters: Set<Hexagon>,
+  sheet: Sheet,
+) -> List<Html> {
+  claim every cell in cells {
+    if sheet is :key or starters.has(cell) { letter(at: cell) called }
+  }
+
+  var parts = List<Html>()
+  for done, cell in cells {
+    invariant every earlier in cells[..done] {
+      if sheet is :key or starters.has(earlier) { letter(at: earlier) called }
+    }
+
+    is_starter = starters.has(cell)
+    parts.push(hexagon(cell, if is_starter { pale_honey } else { "#fff" }))
+    if is_starter or sheet is :key { parts.push(letter(cell, letters[cell], is_starter)) }
+  }
+
+  parts
 }
 
 fn extent(values: [Int], margin: Int) -> (Int, Int) {

@@ -1,4 +1,3 @@
-import ./comb { Comb }
 import ./grid { Site }
 import ./samples { clockwise }
 

@@ -1,10 +1,12 @@
-import random
+import random { Rng }
 import unicode
 import ./comb { Comb }
 import ./grid { Site }
 import ./legibility { expect_legible }
 import ./printout { Printout }
 import ./proofread
+import ./ring { Placement }
+import ./six
 import ./samples { clockwise }
 
 fn lone_puzzle(clue: Str) -> Puzzle {
@@ -101,4 +103,26 @@ test "a hole and an inlet are drawn, and can't be taken for cells" {
   expect sealed_without([]) == 0
   expect sealed_without([middle]) == 1
   expect sealed_without([middle, edge]) == 3  // two numbers, and the cell between them
+}
+
+// Its shape and its clues are always the same, and its letters and placements are random.
+fn random_puzzle(edit rng: Rng) -> Puzzle {
+  var answers = samples.block_of_answers(3, 2, edit rng)
+  for edit answer in answers {
+    (start, is_clockwise, letters) = (rng.below(6), rng.chance(0.5), answer.ring())
+    answer.placement = Placement { start, is_clockwise }
+    answer.entry.word = six.of(at => letters[(start + if is_clockwise { at } else { 5 * at }) % 6])
+    answer.entry.clue = "A clue"
+  }
+
+  Puzzle(Comb.of(answers) else panic("the block's answers agree"))
+}
+
+test "with no starters, the puzzle's file is the same whatever its answers are" (seed: u32) {
+  var rng = random.new(seed)
+  (first, second) = (random_puzzle(edit rng), random_puzzle(edit rng))
+  if first.starters.is_empty() and second.starters.is_empty() {
+    expect render(first, :puzzle, "May") == render(second, :puzzle, "May")
+    expect render(first, :key, "May") != render(second, :key, "May")
+  }
 }
