@@ -7,7 +7,7 @@ import ./solver
 
 // Words with few different letters can have a huge number of ambiguities, so the search for the
 // fewest starters stops after this many second ways.
-const proposal_rounds = 50
+const usual_rounds = 50
 
 // Whether a solver who has answered every clue could write these rings in an empty comb.
 spec fn is_way_to_enter(filled: Comb, rings: [Ring]) -> Bool {
@@ -42,19 +42,31 @@ pub type Puzzle { pub readonly comb: Comb, pub readonly starters: Cells }
   // Without any one starter, there would be another.
   claim every starter in @starters { not has_one_way(@comb, @starters, except: starter) }
 
-pub fn Puzzle.new(filled: Comb) -> Puzzle {
+pub fn Puzzle.new(filled: Comb, rounds: Int = usual_rounds) -> Puzzle {
   claim result.comb == filled
 
   joints = joints_of(filled.answers)
 
   // The rules don't depend on the proposal. If it leaves a second way, give away every cell that
   // this way gets wrong.
-  var starters = propose_starters(filled, joints)
+  var starters = propose_starters(filled, joints, rounds)
   while second_way(filled, joints, starters) is some(other) {
     for cells in ambiguities(filled, other) { starters.add_all(cells) }
   }
 
-  // Then take back each one that the rest make needless.
+  Puzzle { comb: filled, starters: only_needed(filled, joints, starters) }
+}
+
+// Takes back each starter that the rest make needless.
+fn only_needed(filled: Comb, joints: [Joint], take starters: Cells) -> Cells {
+  proved require every joint: Joint {
+    joints.has(joint) == comb.is_shared_cell(filled.answers, joint)
+  }
+
+  proved require has_one_way(filled, starters, except: none)
+  claim has_one_way(filled, result, except: none)
+  claim every starter in result { not has_one_way(filled, result, except: starter) }
+
   candidates = starters.keys()
   for done, cell in candidates {
     invariant has_one_way(filled, starters, except: none)
@@ -64,20 +76,46 @@ pub fn Puzzle.new(filled: Comb) -> Puzzle {
 
     var fewer = starters
     fewer.swap_remove(cell)
+
+    // A starter that was needed is still needed once another is gone.
+    prove every starter in fewer {
+      if has_one_way(filled, fewer, except: starter) {
+        has_one_way(filled, starters, except: starter)
+      }
+    } by {
+      more_letters_keep_one_way(filled, fewer, starter, starters, starter)
+    }
+
+    // Leaving this cell out is the same as taking it back.
+    proof more_letters_keep_one_way(filled, starters, cell, fewer, none)
     if second_way(filled, joints, fewer) is none { starters = fewer }
   }
 
-  Puzzle { comb: filled, starters }
+  starters
+}
+
+proof fn more_letters_keep_one_way(
+  filled: Comb,
+  few: Cells,
+  few_except: Hexagon?,
+  more: Cells,
+  more_except: Hexagon?,
+) {
+  require every cell in few {
+    few_except == cell or (more.has(cell) and more_except != cell)
+  }
+
+  claim if has_one_way(filled, few, few_except) { has_one_way(filled, more, more_except) }
 }
 
 // Collects ambiguities until the few cells that settle them also settle the whole comb.
-fn propose_starters(filled: Comb, joints: [Joint]) -> Cells {
+fn propose_starters(filled: Comb, joints: [Joint], rounds: Int) -> Cells {
   proved require every joint: Joint {
     joints.has(joint) == comb.is_shared_cell(filled.answers, joint)
   }
 
   var found = List<Cells>(), starters = Cells()
-  for _ in 0..proposal_rounds {
+  for _ in 0..rounds {
     other = second_way(filled, joints, starters) else break
     found.append(ambiguities(filled, other))
     starters = cover.few_cells_covering(found)

@@ -78,7 +78,11 @@ test "answers in one piece make a puzzle that the model finds fair" (
 
   filled = Comb.of(answers)
   expect (filled is not none) == samples.is_one_piece(answers)
-  if filled is some(whole) { expect_fair(Puzzle(whole)) }
+  whole = filled else return
+  expect_fair(Puzzle(whole))
+
+  // Only a very tangled comb uses up its rounds, and the proof doesn't say that what follows ends.
+  for rounds in 0..=1 { expect_fair(Puzzle(whole, rounds)) }
 }
 
 // With no effort the comb is loose, and so has more ambiguities than usual.
