@@ -27,6 +27,7 @@ test "two words make a puzzle" with scenarios {
       == CommandResult { stdout: "2 answers, 2 starter letters\n" }
     expect solve_saved(pair_list).sorted() == ["NECTAR", "POLLEN"]
     expect saved("out/puzzle.svg").contains(">May</text>")
+    expect saved("out/key.svg").contains(">May</text>")
   })
 }
 
@@ -55,6 +56,11 @@ test "rows that can't be filled are refused" with scenarios {
       == refusal(1, "these words can't fill those rows; add words, or ask for a smaller comb")
     expect run_command("list out --rows 0").exit_code == 2
   })
+}
+
+test "a search that gave up isn't called impossible" {
+  expect explain(:gave_up)
+    == "gave up on filling those rows; add words, or try a smaller comb or another seed"
 }
 
 test "the seed picks the puzzle, and mending a clue doesn't change it" with scenarios {
