@@ -26,8 +26,16 @@ pub fn text_of(word: Word) -> Text {
 // An accent is joined to its letter first, so that both ways of typing É give the same word.
 pub fn parse_word(written: Str) -> Word? {
   letters = unicode.nfc(written).char_list()
-  if letters.size != 6 or not letters.all(unicode.is_letter) { return none }
-  six.of(at => unicode.upper_char(letters[at]))
+  if letters.size != 6 or not letters.all(c => unicode.is_letter(c) and not is_invisible(c)) {
+    return none
+  }
+
+  six.of(at => capital(letters[at]))
+}
+
+// Unicode's usual capital for ß is SS, which needs two cells, so `upper_char` leaves it as it is.
+fn capital(letter: Char) -> Char {
+  if letter == 'ß' { 'ẞ' } else { unicode.upper_char(letter) }
 }
 
 fn is_invisible(c: Char) -> Bool { c.is_space() or unicode.is_default_ignorable(c) }

@@ -42,3 +42,12 @@ test "any text is read or refused" (before: Text, after: Text) {
   entries = parse_list("{before}\nnectar {after}") catch _ { return }
   expect entries.all(entry => not entry.clue.is_blank())
 }
+
+test "a word is a repeat with either form of ß" {
+  expect complaints("straße Road\nSTRAẞE Street") == ["line 2: STRAẞE is already on line 1"]
+}
+
+// Unicode calls these Korean fillers letters. As a starter, one would leave its cell blank.
+test "a letter that can't be seen is refused" {
+  expect parse_word("necta{each('\u{115f}', '\u{1160}', '\u{3164}', '\u{ffa0}')}") is none
+}
