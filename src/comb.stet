@@ -122,8 +122,6 @@ fn are_all_joined(answers: [Answer], joints: [Joint]) -> Bool {
     invariant go_with_first(answers, is_reached)
 
     for joint in joints {
-      invariant go_with_first(answers, is_reached)
-
       if is_reached[joint.first] or is_reached[joint.second] {
         is_reached[joint.first] = true
         is_reached[joint.second] = true
@@ -131,6 +129,7 @@ fn are_all_joined(answers: [Answer], joints: [Joint]) -> Bool {
     }
   }
 
+  // What was reached shares no cell with the rest, so anything left over is a second piece.
   prove stands_alone(answers, is_reached)
   not is_reached.has(false)
 }

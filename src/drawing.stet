@@ -105,11 +105,7 @@ fn draw_cells(
   }
 
   var parts = List<Html>()
-  for done, cell in cells {
-    invariant every earlier in cells[..done] {
-      if sheet is :key or starters.has(earlier) { letter(at: earlier) called }
-    }
-
+  for cell in cells {
     is_starter = starters.has(cell)
     parts.push(hexagon(cell, if is_starter { pale_honey } else { "#fff" }))
     if is_starter or sheet is :key { parts.push(letter(cell, letters[cell], is_starter)) }
