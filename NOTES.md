@@ -4,6 +4,7 @@
 - **Should every word be used?** The spec doesn't say what shape the comb has. By default it grows until it holds the whole list, so its outline is irregular. `--rows` asks for a regular comb, and picks words from the list.
 - **What about a word that reads the same from two cells or in both directions,** such as MURMUR or BANANA? No starter letter could tell those readings apart. They put the same letters in the same cells, so they count as one way to enter the word. The word is accepted, and the key shows one reading.
 - **Does "just enough" mean the fewest possible?** It's taken to mean that none can be spared, as the spec's last rule says. The program also looks for the fewest, but cuts that search short where many ambiguities are tangled together.
+- **Should a clue or a title that spells out an answer be refused?** It would give that answer away. They're taken to be the editor's business, so they're printed as written, and rule 6 covers only what the program adds.
 
 ## Rules that must always hold
 1. Every answer circles its own number, from some cell, one way or the other.

@@ -25,14 +25,22 @@ A comb of 20 words takes under a second, and one of 20,000 about ten. The exit c
 
 ## How sure it is
 **Proved,** for every puzzle that's made:
-- Once the clues are answered, only one set of letters fits the comb and its starters.
+- Once the clues are answered, exactly one set of letters fits the comb and its starters.
 - Every starter letter is needed: without it, a second set would fit.
+- On the grid, a number's cells are the six hexagons that touch it, in clockwise order. A letter never lands on a number, and two answers share at most one cell.
+- Every answer is one of the words that were read from the list, with its own clue. Answers are numbered in reading order.
+- The puzzle's comb is drawn with all of its starters, no other letter and no arrow. The key's is drawn with the solution's letter in every cell.
 
-**Checked on every run,** by a check that's proved to let no bad comb through:
-- Every answer circles its own number, neighbors agree in every shared cell, and no word is used twice.
+The proofs begin once the list has been read. They stop at which letter is drawn for which cell of the grid, and say nothing of the SVG that draws it, the rest of the page, or saving. Nor do they say that a search ends or finds a comb.
+
+**Checked on every run,** by checks that are proved to let no bad comb through:
+- Every answer circles its own number, neighbors agree in every shared cell, no word is used twice, and the comb is one piece. This check is also proved to accept every comb that keeps those rules.
+- Without `--rows`, the comb has every word that was read, or else the run stops.
 
 **Only tested:**
-- Reading the list, finding a comb at all, and that the comb is one piece and has the words and the shape that were asked for.
-- Which cells lie around each number, and that the pictures show the puzzle that was proved. The tests read the saved SVG files as a solver would, solve the puzzle with a separate plain solver, and compare that with the key.
+- Reading the list, finding a comb at all, and that `--rows` gives the shape that was asked for.
+- That the pictures show the puzzle that was proved. The tests work out where each mark of the SVG files lands on the page. They solve the puzzle with a separate plain solver, compare that with the key, and follow each of the key's arrows from its dot.
+- That the sheets can be read: nothing is off the page or on top of something else, cells can be told from wax in gray, and the instructions give the right number of starters. The tests use combs of up to 102 answers, and estimate text by Arial's widths. They don't run a browser, and another font may be wider.
+- That the rest of the puzzle's file gives nothing away. With the same shape and clues, and no starters, it's the same file whatever the answers are.
 - That no other choice of cells would need fewer starters. This is tested on small combs of real words, and may not hold for a very ambiguous comb.
 - That a failed run, or two at once, never leaves a key beside another puzzle.
