@@ -78,6 +78,13 @@ test "any title and clue stay in their places" (title: Text, clue: Text) {
   expect_room_for(title, words.parse_list("nectar A {unicode.words(clue).join(" ")}")[0].clue)
 }
 
+test "a long title is printed whole" {
+  title = "Bumbling honeybees ".repeat(5).trim()
+  sheet = printout.read(render(lone_puzzle("Drink"), each(Sheet.all), title))
+  lines = sheet.outside.filter(mark => mark.get("font-size") == "{title_size}")
+  expect lines.size > 1 and lines.map(line => line.text).join(" ") == title
+}
+
 test "the note says whether there's no starter, one or several" {
   (text, given, opening) = each(
     ("zzzzzz", 0, "You need no starter"),
