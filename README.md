@@ -29,9 +29,9 @@ A comb of 20 words takes under a second, and one of 20,000 about ten. The exit c
 - Every starter letter is needed: without it, a second set would fit.
 - On the grid, a number's cells are the six hexagons that touch it, in clockwise order. A letter never lands on a number, and two answers share at most one cell.
 - Every answer is one of the words that were read from the list, with its own clue. Answers are numbered in reading order.
-- The puzzle's comb is drawn with all of its starters, no other letter and no arrow. The key's is drawn with the solution's letter in every cell.
+- The letters chosen for the puzzle's picture are its starters, all of them and no others, and it gets no arrow. Those chosen for the key's are the solution, in every cell.
 
-The proofs begin once the list has been read. They stop at which letter is drawn for which cell of the grid, and say nothing of the SVG that draws it, the rest of the page, or saving. Nor do they say that a search ends or finds a comb.
+The proofs begin once the list has been read. They stop at which letter is chosen for which cell of the grid, and say nothing of the SVG that draws it, the rest of the page, or saving. Nor do they say that a search ends or finds a comb.
 
 **Checked on every run,** by checks that are proved to let no bad comb through:
 - Every answer circles its own number, neighbors agree in every shared cell, no word is used twice, and the comb is one piece. This check is also proved to accept every comb that keeps those rules.
