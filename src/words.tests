@@ -51,3 +51,8 @@ test "a word is a repeat with either form of ß" {
 test "a letter that can't be seen is refused" {
   expect parse_word("necta{each('\u{115f}', '\u{1160}', '\u{3164}', '\u{ffa0}')}") is none
 }
+
+// A spreadsheet on a Mac can save a list this way.
+test "a line may end in a CR alone" {
+  expect read_back("nectar Drink\rpollen Dust\r") == ["NECTAR=Drink", "POLLEN=Dust"]
+}
