@@ -56,3 +56,25 @@ test "a letter that can't be seen is refused" {
 test "a line may end in a CR alone" {
   expect read_back("nectar Drink\rpollen Dust\r") == ["NECTAR=Drink", "POLLEN=Dust"]
 }
+
+// Unicode's mandatory line breaks. A word processor writes VT or LS for Shift-Return.
+table LineEnd | text: Str {
+  lf          | "\n"
+  cr_lf       | "\r\n"
+  cr          | "\r"
+  vt          | "\u{b}"
+  ff          | "\u{c}"
+  nel         | "\u{85}"
+  ls          | "\u{2028}"
+  ps          | "\u{2029}"
+}
+
+test "however its lines end, a list has the same entries on the same lines" (ends: [LineEnd; 4]) {
+  var list = ""
+  for at, line in ["# May", "nectar Sweet drink", " ", "pollen Dust"] {
+    list.add(line + ends[at].text)
+  }
+
+  expect read_back(list) == ["NECTAR=Sweet drink", "POLLEN=Dust"]
+  expect complaints(list + "pollen Again") == ["line 5: POLLEN is already on line 4"]
+}
