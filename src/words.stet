@@ -48,9 +48,19 @@ fn parse_entry(line: Str) -> Entry {
   Entry { word, clue }
 }
 
+// `Str.lines` knows only LF and CR LF. Any other break would pass for a space, and the next word
+// would become part of a clue or a comment.
+fn lines_of(text: Str) -> List<Text> {
+  unicode.split_where(text.replace("\r\n", "\n"), is_line_break).map(line => "{line}")
+}
+
+fn is_line_break(c: Char) -> Bool {
+  c is '\n' | '\r' | '\u{b}' | '\u{c}' | '\u{85}' | '\u{2028}' | '\u{2029}'
+}
+
 pub fn parse_list(text: Str) -> List<Entry> {
   var entries = List<Entry>(), bad_lines = List<BadLine>(), line_of = Map<Word, Int>()
-  for index, raw_line in text.trim_prefix("\u{feff}").lines() {
+  for index, raw_line in lines_of(text.trim_prefix("\u{feff}")) {
     line = unicode.trim(raw_line)
     if line.is_empty() or line.starts_with("#") { continue }
 
