@@ -78,3 +78,10 @@ test "however its lines end, a list has the same entries on the same lines" (end
   expect read_back(list) == ["NECTAR=Sweet drink", "POLLEN=Dust"]
   expect complaints(list + "pollen Again") == ["line 5: POLLEN is already on line 4"]
 }
+
+// Text that's pasted from a PDF often has these.
+test "a ligature counts as the letters that it joins" {
+  expect complaints("\u{fb02}owers Blooms")
+    == ["line 1: \"\u{fb02}owers\" isn't a word of six letters"]
+  expect read_back("\u{fb02}ower Bloom") == ["FLOWER=Bloom"]
+}
