@@ -85,3 +85,20 @@ test "a ligature counts as the letters that it joins" {
     == ["line 1: \"\u{fb02}owers\" isn't a word of six letters"]
   expect read_back("\u{fb02}ower Bloom") == ["FLOWER=Bloom"]
 }
+
+// Unicode can spell these in plain letters too, but their own alphabets write each as one.
+const digraphs = "ĲĳǄǅǆǇǈǉǊǋǌǱǲǳևໜໝゟヿ\u{675}\u{676}\u{677}\u{678}ŉẚ"
+
+test "no other character puts several letters in one cell" {
+  for code in 0..0x110000 {
+    c = Char.of(u32(code)) else continue
+    if not unicode.is_letter(c) or digraphs.contains("{c}") { continue }
+    plain = unicode.nfkc("{c}")
+    if plain.char_list().count(unicode.is_letter) < 2 { continue }
+
+    for padding in 0..=5 {
+      rest = "a".repeat(padding)
+      expect parse_word("{c}{rest}") == parse_word("{plain}{rest}")
+    }
+  }
+}
