@@ -25,12 +25,20 @@ pub fn text_of(word: Word) -> Text {
 
 // An accent is joined to its letter first, so that both ways of typing É give the same word.
 pub fn parse_word(written: Str) -> Word? {
-  letters = unicode.nfc(written).char_list()
+  letters = unicode.nfc(without_ligatures(written)).char_list()
   if letters.size != 6 or not letters.all(c => unicode.is_letter(c) and not is_invisible(c)) {
     return none
   }
 
   six.of(at => capital(letters[at]))
+}
+
+// Spells out Unicode's presentation forms, such as the single character for "fl". NFKC on the whole
+// word would also split the Dutch Ĳ, and make letters of signs such as ™.
+fn without_ligatures(written: Str) -> Text {
+  written.char_list()
+    .map(c => if c is '\u{fb00}'..='\u{fefc}' { unicode.nfkc("{c}") } else { "{c}" })
+    .join("")
 }
 
 // Unicode's usual capital for ß is SS, which needs two cells, so `upper_char` leaves it as it is.
