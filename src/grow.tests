@@ -32,3 +32,15 @@ test "a word is left over if the only letter it could share is taken" {
     words: [_],
   }
 }
+
+test "a word that shares no letter is the one left over, and not all the others" {
+  entries = ["actual", "layout", "newdir"].map(entry)
+  expect grown(entries, seed: each(1..=3), effort: usual_effort) fails LeftOver {
+    words: [['N', 'E', 'W', 'D', 'I', 'R']],
+  }
+}
+
+test "two awkward words aren't joined to each other if that shuts out the rest" {
+  entries = ["abcdex", "fghijx", "xmxmmm"].map(entry)
+  expect grown(entries, seed: each(1..=3), effort: usual_effort).answers.size == 3
+}
