@@ -1,5 +1,6 @@
 import ./comb { joints_of }
 import ./samples { entry, hive_list, is_one_piece, word }
+import ./six
 
 fn grown(entries: [Entry], seed: Int, effort: Int) -> Comb {
   var rng = random.new(seed)
@@ -43,4 +44,44 @@ test "a word that shares no letter is the one left over, and not all the others"
 test "two awkward words aren't joined to each other if that shuts out the rest" {
   entries = ["abcdex", "fghijx", "xmxmmm"].map(entry)
   expect grown(entries, seed: each(1..=3), effort: usual_effort).answers.size == 3
+}
+
+// Words that are known to make a comb. Their shared cells hold X or Y. A word's other cells all
+// have different letters, which makes it awkward, or all have the same one, which makes it easy.
+fn words_of_a_comb(count: Int, edit rng: Rng) -> List<Entry> {
+  var sites: List<Site> = [Site { column: 0, row: 0 }]
+  while sites.size < count {
+    sites.push_unique(sites[rng.below(sites.size)].neighbor(rng.below(6)))
+  }
+
+  var letters = Map<Hexagon, Char>()
+  List.filled_by(count, at => {
+    (site, step) = (sites[at], rng.below(2))
+    made_up: Word = six.of(side => {
+      own = Char.of(u32(0x4e00 + 6 * at + step * side)) else panic("these are Chinese characters")
+      if not sites.has(site.neighbor(side)) { return own }
+      letters.get_or_insert(site.cell(side), if rng.chance(0.5) { 'X' } else { 'Y' })
+    })
+
+    Entry { word: made_up, clue: "A clue" }
+  })
+}
+
+fn left_over_from(entries: [Entry], seed: Int) -> List<Word> {
+  _ = grown(entries, seed, usual_effort) catch LeftOver(left) { return left.words }
+  []
+}
+
+type CombSize = Int where 3 <= it <= 4
+type StrangerCount = Int where 0 <= it <= 2
+
+test "a small comb is found, and just the words that don't belong in it are left over" (
+  seed: u32,
+  size: CombSize,
+  stranger_count: StrangerCount,
+) {
+  var rng = random.new(seed)
+  strangers = ["пчёлка", "трутни"].first_items(stranger_count).map(entry)
+  entries = strangers + words_of_a_comb(size, edit rng)
+  expect left_over_from(entries, seed) == strangers.map(stranger => stranger.word)
 }
