@@ -19,7 +19,7 @@
 - A word is six letters of any alphabet, and is shown in capitals. É is one letter, and doesn't match E. ß is one letter, shown as ẞ. A printer's ligature, such as ﬂ, counts as the letters that it joins, but a digraph that's typed as one character, such as the Dutch Ĳ, fills one cell. Look-alikes from two alphabets, such as a Latin and a Cyrillic A, are different letters. Spaces, hyphens, digits and invisible letters are refused.
 - A line ends at any of Unicode's line breaks, such as a CR alone or a word processor's Shift-Return.
 - A list with a bad line, a missing clue or a repeated word is refused whole, and every such line is named.
-- Without `--rows`, a word that no place is found for stops the run and is named. It's never dropped silently.
+- Without `--rows`, a word that no place is found for stops the run and is named. It's never dropped silently. The words that are named are those outside the largest comb that was found. The search doesn't try every comb, so another seed may find a place.
 - With `--rows`, a failure says whether the words can't fill the shape or the search gave up. The search is limited by a count of steps and not by the clock.
 - Rows are centered. Where the grid doesn't allow that, as in 3,3,3, they're staggered.
 - A tight comb often needs no starter letters, and then it gets none.

@@ -39,8 +39,13 @@ pub fn grow_comb(entries: [Entry], edit rng: Rng, effort: Int = usual_effort) ->
   var best = current.placed, best_score = score_of(current)
   var kept = best, kept_score = best_score
   for _ in 0..rounds_for(entries.size, effort) {
-    tear_out_some(edit current, edit rng)
-    grow(edit current, ease, edit rng)
+    if should_start_over(current, edit rng) {
+      start_over(edit current, edit rng)
+    } else {
+      tear_out_some(edit current, edit rng)
+      grow(edit current, ease, edit rng)
+    }
+
     score = score_of(current)
     if score < best_score {
       best = current.placed
@@ -64,6 +69,18 @@ pub fn grow_comb(entries: [Entry], edit rng: Rng, effort: Int = usual_effort) ->
 // A short list has few combs to try.
 fn rounds_for(word_count: Int, effort: Int) -> Int {
   min(effort / word_count, 100 * word_count.pow(2))
+}
+
+// The more words are left over, the likelier it is that the fault lies with those that were placed.
+fn should_start_over(current: Board, edit rng: Rng) -> Bool {
+  left_over = current.entries.size - current.placed.size
+  left_over > 0 and rng.below(current.entries.size) < left_over
+}
+
+// This favors no word. Otherwise the same awkward ones would go first, and shut out the rest again.
+fn start_over(edit current: Board, edit rng: Rng) {
+  current.reset_to(Map())
+  grow(edit current, List.filled(current.entries.size, 1), edit rng)
 }
 
 // A looser comb is sometimes kept, so that the search can get out of a dead end.
