@@ -1,10 +1,12 @@
 import random
 import ./comb { Answer }
+import ./fill
 import ./grid { Site }
 import ./grow
 import ./model { Circle, Spot }
 import ./ring { Placement }
 import ./samples { clockwise }
+import ./shape { Shape }
 import ./six
 import ./words { Entry }
 
@@ -95,4 +97,14 @@ test "with real words, no other choice of cells would need fewer starters" (seed
   (circles, key) = circles_and_key(puzzle)
   others = model.ways_to_enter(circles, Map()).filter(way => way != key)
   expect not model.can_rule_out(others, key, puzzle.starters.size - 1)
+}
+
+test "starters are found for a wide comb with many loose answers" {
+  var rng = random.new(2)
+  entries = List.filled_by(64, n => {
+    samples.entry(n.to_radix(2, 6).replace("0", "a").replace("1", "b"))
+  })
+
+  outline = Shape.read("40,10,10") else panic("the test's shape is valid")
+  expect not Puzzle(fill.fill_comb(entries, outline, edit rng)).starters.is_empty()
 }
