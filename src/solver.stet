@@ -28,7 +28,7 @@ pub fn find_other(key: [Ring], take options: List<List<Ring>>, joints: [Joint]) 
 
     narrow(edit options, joints)
     if options.any(rings => rings.is_empty()) { return none }
-    at = options.find_where(rings => rings.size > 1) else return only_filling(key, options, joints)
+    at = next_to_guess(key, options) else return only_filling(key, options, joints)
 
     // Guessing against the key finds a filling that differs from it in many places at once.
     guess = if options[at][0] != key[at] { options[at][0] } else { options[at][1] }
@@ -37,6 +37,22 @@ pub fn find_other(key: [Ring], take options: List<List<Ring>>, joints: [Joint]) 
     if find_other(key, trial, joints) is some(other) { return other }
     options[at].retain(ring => ring != guess)
   }
+}
+
+// Answers that can no longer have the key's ring go first, since only they can lead to a dead end.
+// Once they're settled, the key fits all the rest. In plain order, the search would try every way
+// to enter the unrelated answers before it backed out of a bad guess.
+fn next_to_guess(key: [Ring], options: [List<Ring>]) -> Int? {
+  claim if result is some(at) { 0 <= at < options.size and options[at].size > 1 }
+  claim if result is none {
+    every rings in options { rings.size <= 1 }
+  }
+
+  for at, rings in options {
+    if rings.size > 1 and not rings.has(key[at]) { return at }
+  }
+
+  options.find_where(rings => rings.size > 1)
 }
 
 // Finishes the search when each answer has one ring left.
