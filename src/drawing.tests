@@ -32,3 +32,10 @@ test "holes and inlets are sealed, and a solid comb has none" {
   around_both = (around[..] + right.neighbors()[..]).filter(site => site != left and site != right)
   expect Set.of(gaps_among(around_both)) == Set.of([left.center(), left.cell(0), right.center()])
 }
+
+// Each of its hexagons touches no more than three of the comb's.
+test "a hole of seven numbers is sealed" {
+  hole = [Site { column: 0, row: 0 }] + Site { column: 0, row: 0 }.neighbors()[..]
+  around = hole.flat_map(site => copy site.neighbors()[..]).filter(site => not hole.has(site))
+  expect gaps_among(around).size == 19
+}
