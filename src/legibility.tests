@@ -1,5 +1,6 @@
 // What a reader needs of any sheet, whatever its puzzle. It calls nothing of the program's.
-import ./printout { Printout, Tile }
+import ./model { Spot }
+import ./printout { Printout, Tile, whole }
 import ./svg { Mark, Point }
 
 // A printer may lose the very edge.
@@ -9,6 +10,7 @@ const smallest_font = 12
 pub fn expect_legible(sheet: Printout) {
   expect_on_the_page(sheet)
   expect_true_hexagons(sheet.tiles)
+  expect_no_blank_hole(sheet.tiles)
   expect_nothing_overlaps(sheet)
   expect_clear_in_gray(sheet)
 }
@@ -52,6 +54,21 @@ fn holds(tile: Tile, point: Point) -> Bool {
   corners = tile.shape.points
   turns = List.filled_by(6, side => corners[side].turn(corners[(side + 1) % 6], point))
   turns.all(turn => turn > 0.0) or turns.all(turn => turn < 0.0)
+}
+
+// By Euler's formula, one piece has corners - edges + hexagons = 1, less one for each hole.
+fn expect_no_blank_hole(tiles: [Tile]) {
+  var corners = Set<Spot>(), edges = Set<(Spot, Spot)>()
+  for tile in tiles {
+    spots = tile.shape.points.map(corner => (whole(corner.x), whole(corner.y)))
+    corners.extend(spots)
+    for side, from in spots {
+      to = spots[(side + 1) % 6]
+      edges.add(if from < to { (from, to) } else { (to, from) })
+    }
+  }
+
+  expect corners.size - edges.size + tiles.size == 1
 }
 
 // The heading is above the comb, which is centered, and the clues read down their columns below it.

@@ -112,6 +112,18 @@ test "a hole and an inlet are drawn, and can't be taken for cells" {
   expect sealed_without([middle, edge]) == 3  // two numbers, and the cell between them
 }
 
+test "whatever is missing from inside a comb, no hole is left blank" (seed: u32) {
+  var rng = random.new(seed)
+  answers = samples.block_of_answers(6, 5, edit rng).filter(answer => {
+    Site { column, row } = answer.site
+    is_on_rim = row is 0 | 4 or column + row / 2 is 0 | 5
+    is_on_rim or rng.chance(0.3)
+  })
+
+  filled = Comb.of(answers) else return
+  expect_legible(printout.read(render(Puzzle(filled), :puzzle, "May")))
+}
+
 // Its shape and its clues are always the same, and its letters and placements are random.
 fn random_puzzle(edit rng: Rng) -> Puzzle {
   var answers = samples.block_of_answers(3, 2, edit rng)

@@ -38,7 +38,7 @@ pub fn read(file: Str) -> Printout {
 // From the center to a corner.
 pub fn Tile.radius(self) -> F64 { @center.distance(@shape.points[0]) }
 
-fn whole(value: F64) -> Int { value.round().to_int() else panic("a position is finite") }
+pub fn whole(value: F64) -> Int { value.round().to_int() else panic("a position is finite") }
 
 pub fn Tile.text(self) -> Text { @contents.map(mark => mark.text).join("") }
 
