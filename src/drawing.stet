@@ -124,6 +124,12 @@ fn point_of(at: Hexagon) -> Point { Point { x: at.x * half_width, y: at.y * row_
 // The holes and narrow inlets of a comb. Left blank, they would look like cells to write in, so
 // they're sealed with wax.
 fn gaps(taken: Set<Hexagon>) -> List<Hexagon> {
+  // Sealing a narrow mouth can turn a bay into a hole, so the holes come second.
+  narrow = narrow_gaps(taken)
+  narrow + holes(taken.union(Set.of(narrow)))
+}
+
+fn narrow_gaps(taken: Set<Hexagon>) -> List<Hexagon> {
   var drawn = taken, sealed = List<Hexagon>(), waiting = taken.keys()
   while waiting.pop() is some(at) {
     for neighbor in at.neighbors() {
@@ -135,6 +141,31 @@ fn gaps(taken: Set<Hexagon>) -> List<Hexagon> {
   }
 
   sealed
+}
+
+// The blank hexagons that are closed in by `drawn`, which has to be one piece. Those along its edge
+// form one loop around the outside, and one in each hole.
+fn holes(drawn: Set<Hexagon>) -> List<Hexagon> {
+  var edge = Set<Hexagon>()
+  for at in drawn {
+    edge.extend(at.neighbors().filter(neighbor => not drawn.has(neighbor)))
+  }
+
+  top = edge.keys().min_by(at => at.y) else panic("a comb has a cell")
+  outside = spread(Set.of([top]), at => edge.has(at))
+  spread(edge.difference(outside), at => not drawn.has(at)).keys()
+}
+
+// These hexagons, and all that can be reached from them.
+fn spread(take reached: Set<Hexagon>, can_enter: fn(Hexagon) -> Bool) -> Set<Hexagon> {
+  var waiting = reached.keys()
+  while waiting.pop() is some(at) {
+    for neighbor in at.neighbors() {
+      if can_enter(neighbor) and reached.add(neighbor) { waiting.push(neighbor) }
+    }
+  }
+
+  reached
 }
 
 fn touching(at: Hexagon, others: Set<Hexagon>) -> Int {
