@@ -1,4 +1,5 @@
 // These tests run the real main on a simulated machine.
+import file_details
 import sim
 import system { FakeDisk }
 import server/scenarios { CommandResult, check_concurrent, read_file, run_command, write_file }
@@ -97,6 +98,20 @@ test "whatever fails, a key is never left beside another puzzle"
       Disk.restart(Sim.below(9))
     },
   )
+}
+
+test "a full disk leaves the old puzzle with its key"
+    with Fs, Disk, FileInfo, FileControl = disk_with_old_puzzle() {
+  Fs.free_bytes = 0
+  expect save("out", "new puzzle", "new key") fails io.Error { reason: :full, .. }
+  expect Fs.files == disk_with_old_puzzle().files
+}
+
+test "a key that was made private stays private"
+    with Fs, Disk, FileInfo, FileControl = disk_with_old_puzzle() {
+  file_details.chmod("out/key.svg", 0o600)
+  save("out", "new", "new")
+  expect file_details.metadata("out/key.svg", follow: true)?.mode == 0o600
 }
 
 test "a bad list is refused" with scenarios {
