@@ -107,6 +107,38 @@ test "a full disk leaves the old puzzle with its key"
   expect Fs.files == disk_with_old_puzzle().files
 }
 
+type Room = Int where 0 <= it <= 20
+type Obstacle = nothing | read_only | folder | link_to_other
+
+fn obstruct(name: Str, other: Str, obstacle: Obstacle) {
+  if obstacle is :folder | :link_to_other { io.remove("out/{name}") }
+  match obstacle {
+    :nothing => {}
+    :read_only => file_details.chmod("out/{name}", 0o444)
+    :folder => io.make_folders("out/{name}")
+    :link_to_other => file_details.make_symlink("/here/out/{other}", "out/{name}")
+  }
+}
+
+test "whatever is in the way, a save replaces both pictures or changes nothing" (
+  room: Room,
+  obstacle: Obstacle,
+  is_at_key: Bool,
+) with Fs, Disk, FileInfo, FileControl = disk_with_old_puzzle() {
+  (name, other) = if is_at_key { ("key.svg", "puzzle.svg") } else { ("puzzle.svg", "key.svg") }
+  obstruct(name, other, obstacle)
+  Fs.free_bytes = room
+  before = copy Fs.files
+  save("out", "new puzzle", "new key") catch _ {
+    expect Fs.files == before
+    expect obstacle is not :nothing or room < "new puzzle".size + "new key".size
+    return
+  }
+
+  expect io.list_names("out") == ["key.svg", "puzzle.svg"]
+  expect io.read_text("out/puzzle.svg") == "new puzzle" and io.read_text("out/key.svg") == "new key"
+}
+
 test "a key that was made private stays private"
     with Fs, Disk, FileInfo, FileControl = disk_with_old_puzzle() {
   file_details.chmod("out/key.svg", 0o600)
