@@ -26,4 +26,4 @@
 - Answers are numbered in reading order.
 - Holes and narrow inlets of the comb are drawn as dark cells, some with a bee, and take no letter.
 - The page is 800 pixels wide, or wider if the comb needs it, and as long as its clues.
-- The folder is made if it's missing, and an earlier puzzle.svg and key.svg there are replaced. A run that's cut short may leave a puzzle with no key.
+- The folder is made if it's missing, and an earlier puzzle.svg and key.svg there are replaced, and keep their permissions. If either can't be written, as on a full disk or where it's read-only or a symbolic link, both stay as they were. A kill or a disk error at the moment when they're swapped may leave a puzzle with no key.

@@ -1,5 +1,6 @@
 // The command: reads the editor's list, makes the puzzle, and saves it with its key.
 import cli
+import file_changes
 import io
 import random
 import ./fill
@@ -22,6 +23,8 @@ Options is cli.Cli { list as "WORDS", folder as "FOLDER" }
 
 type ListIsOutput {}
 
+const ordinary_file = file_changes.SaveOptions { mode: 0o666 }
+
 fn run(options: Options) {
   (list, folder) = (options.list.path(), options.folder.path())
   if io.is_same_file(list, "{folder}/puzzle.svg") or io.is_same_file(list, "{folder}/key.svg") {
@@ -40,13 +43,18 @@ fn run(options: Options) {
   Console.print(summary(made))
 }
 
-// The old key goes first, so that a run that's cut short can't leave it beside the new puzzle.
-fn save(folder: Path, puzzle_svg: Str, key_svg: Str) {
-  io.make_folders(folder)
-  _lock = io.lock("{folder}/")
-  io.remove("{folder}/key.svg")
-  io.save("{folder}/puzzle.svg", puzzle_svg)
-  io.save("{folder}/key.svg", key_svg)
+// Both pictures are written in full before anything old is touched. Then the old key goes first and
+// the new one comes last, so that a run that's cut short can't leave a key beside another puzzle.
+fn save(path: Path, puzzle_svg: Str, key_svg: Str) {
+  folder = io.Folder.open_or_create(path)
+  _lock = folder.lock()
+  file_changes.save_many((edit key_batch) => {
+    key_batch.stage(folder, "key.svg", ordinary_file, add => add(key_svg))
+    file_changes.save_many((edit puzzle_batch) => {
+      puzzle_batch.stage(folder, "puzzle.svg", ordinary_file, add => add(puzzle_svg))
+      folder.remove("key.svg")
+    })
+  })
 }
 
 fn summary(made: Puzzle) -> Text {

@@ -110,13 +110,13 @@ test "a full disk leaves the old puzzle with its key"
 type Room = Int where 0 <= it <= 20
 type Obstacle = nothing | read_only | folder | link_to_other
 
-fn obstruct(name: Str, other: Str, obstacle: Obstacle) {
+fn obstruct(name: Str, other: Path, obstacle: Obstacle) {
   if obstacle is :folder | :link_to_other { io.remove("out/{name}") }
   match obstacle {
     :nothing => {}
     :read_only => file_details.chmod("out/{name}", 0o444)
     :folder => io.make_folders("out/{name}")
-    :link_to_other => file_details.make_symlink("/here/out/{other}", "out/{name}")
+    :link_to_other => file_details.make_symlink(other, "out/{name}")
   }
 }
 
@@ -125,8 +125,12 @@ test "whatever is in the way, a save replaces both pictures or changes nothing" 
   obstacle: Obstacle,
   is_at_key: Bool,
 ) with Fs, Disk, FileInfo, FileControl = disk_with_old_puzzle() {
-  (name, other) = if is_at_key { ("key.svg", "puzzle.svg") } else { ("puzzle.svg", "key.svg") }
-  obstruct(name, other, obstacle)
+  if is_at_key {
+    obstruct("key.svg", other: "puzzle.svg", obstacle)
+  } else {
+    obstruct("puzzle.svg", other: "key.svg", obstacle)
+  }
+
   Fs.free_bytes = room
   before = copy Fs.files
   save("out", "new puzzle", "new key") catch _ {
