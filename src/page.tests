@@ -8,6 +8,7 @@ import ./proofread
 import ./ring { Placement }
 import ./six
 import ./samples { clockwise }
+import ./svg
 
 fn lone_puzzle(clue: Str) -> Puzzle {
   var answer = clockwise("nectar", 0, 0, start: 0)
@@ -59,6 +60,31 @@ test "the page grows with the comb, and a wide one has more columns of clues" {
   sheet = proofread_puzzle(samples.block_of_answers(columns, rows, edit rng))
   expect sheet.image.width == F64(width)
   expect Set.of(sheet.clues().map(clue => clue.number.get("x"))).size == clue_columns
+}
+
+// O is the letter whose width `typeset` overestimates least, so these clues fill their columns.
+fn expect_columns_apart(clue_count: Int, width: Int) {
+  var page = Page { width }
+  page.add_clues(List.filled(clue_count, "O".repeat(35)))
+  top = "<svg xmlns='http://www.w3.org/2000/svg' width='9' height='9' viewBox='0 0 9 9' font-size='{text_size}'>"
+  marks = svg.read("{top}{page.parts.map(part => part.xml()).join("")}</svg>").marks
+
+  // The marks come column by column.
+  var column_end = F64(margin), text_end = column_end, last_number_end = 0.0
+  for mark in marks {
+    bounds = mark.bounds()
+    if mark.get("class") == "clue-number" {
+      if bounds.right > last_number_end + 1.0 { column_end = text_end }
+      last_number_end = bounds.right
+      expect bounds.left > column_end
+    }
+
+    text_end = max(text_end, bounds.right)
+  }
+}
+
+test "a clue number of four digits doesn't run into the column before it" {
+  expect_columns_apart(clue_count: 1000, width: 1488)
 }
 
 fn expect_room_for(title: Str, clue: Str) {
