@@ -87,6 +87,11 @@ test "a clue number of four digits doesn't run into the column before it" {
   expect_columns_apart(clue_count: 1000, width: 1488)
 }
 
+test "the columns stay apart, however many digits their numbers have" {
+  set_time_limit(120s)
+  expect_columns_apart(clue_count: each(9, 99, 999, 1000, 10_000), width: each(800, 1130, 1488))
+}
+
 fn expect_room_for(title: Str, clue: Str) {
   for sheet in Sheet.all {
     expect_legible(printout.read(render(lone_puzzle(clue), sheet, title)))
