@@ -9,7 +9,6 @@ import ./words
 const smallest_width = 800
 const margin = 40
 const smallest_column = 350
-const number_width = 36
 const title_size = 32
 const text_size = 15
 const line_height = 20
@@ -98,6 +97,7 @@ fn Page.add_picture(edit self, picture: drawing.Drawing) {
 fn Page.add_clues(edit self, clues: [Text]) {
   columns = (@width - 2 * margin) / smallest_column
   column_width = (@width - 2 * margin) / columns
+  number_width = room_for_numbers(clues.size)
   wrapped = clues.map(clue => typeset.lines(clue, column_width - number_width, text_size))
   column_height = wrapped.sum(lines => height_of(lines)).ceil_div(columns)
 
@@ -114,6 +114,9 @@ fn Page.add_clues(edit self, clues: [Text]) {
     @y = max(@y, top + filled)
   }
 }
+
+// Room for at least three digits, and a gap after them.
+fn room_for_numbers(largest: Int) -> Int { 9 * max("{largest}".size, 3) + 9 }
 
 fn height_of(lines: [Text]) -> Int { lines.size * line_height + clue_gap }
 

@@ -42,7 +42,7 @@ test "the page grows to hold a long clue" {
   var page = Page { width: 800, y: 0 }
   page.add_clues(["buzz ".repeat(80), "Short"])
   expect page.y == 10 * line_height + clue_gap
-  expect page.parts[1].text().contains("x='{margin + 360 + number_width}' y='{line_height}'>Short<")
+  expect page.parts[1].text().contains("x='{margin + 360 + 36}' y='{line_height}'>Short<")
 }
 
 test "the key's dot and arrow show each of the twelve placements" {
