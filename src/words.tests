@@ -1,3 +1,5 @@
+import ./samples
+
 fn read_back(text: Str) -> List<Text> {
   parse_list(text).map(entry => "{text_of(entry.word)}={entry.clue}")
 }
@@ -101,4 +103,10 @@ test "no other character puts several letters in one cell" {
       expect parse_word("{c}{rest}") == parse_word("{plain}{rest}")
     }
   }
+}
+
+test "no clue in the examples spells out a word of its list" {
+  entries = parse_list(each(samples.hive_list, samples.bank_list))
+  clues = entries.map(entry => entry.clue.upper_ascii()).join("\n")
+  expect entries.map(entry => text_of(entry.word)).filter(word => clues.contains(word)) == []
 }
