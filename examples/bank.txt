@@ -1,19 +1,19 @@
 # A bank of words to pick from, for a regular comb.
-nectar  Sweet reward at the bottom of a flower
+nectar  Sweet reward at the bottom of a bloom
 pollen  Gold dust carried home in leg baskets
 apiary  Yard full of hives
-smoker  Keeper's puffing peacemaker
-drones  Stingless males, evicted in autumn
+smoker  Puffing peacemaker
+drones  Stingless males, evicted before the frost
 worker  She makes up most of the hive
 colony  One queen and all her subjects
 larvae  Grubs curled up in open cells
 clover  Lucky source of a mild honey
 frames  A super may hold ten of them
 waggle  Dance that gives directions
-varroa  Mite that no keeper wants to find
+varroa  Mite that nobody wants to find
 swarms  They leave home in May, by the thousand
 queens  Royals marked with a dot of paint
-meadow  Wildflower field
+meadow  Field of buttercups
 forage  Go out looking for food
 thorax  Where the wings and legs attach
 stings  Hazards of the hobby
@@ -25,12 +25,12 @@ pistil  A bloom's female part
 anther  Tip of a filament, loaded with grains
 sepals  Green wrappers of a bud
 garden  Plot with beds and borders
-spring  Season of the first big inspection
-summer  Season of the main flow
-autumn  Season for feeding syrup
-winter  Season of the tight cluster
+spring  Time of the first big inspection
+summer  Time of the main flow
+autumn  Time for feeding syrup
+winter  Time of the tight cluster
 candle  Beeswax with a wick
-gloves  Gauntlets that bold keepers do without
+gloves  Gauntlets that bold hands do without
 supers  Upper boxes, for the surplus
 stores  What the bees live on in the cold months
 feeder  Syrup dispenser
@@ -40,7 +40,7 @@ badger  Striped digger that may topple a hive
 linden  Lime tree, by another name
 acacia  Tree behind a pale, runny honey
 manuka  Shrub behind New Zealand's costly honey
-borage  Blue starflower
+borage  Herb with starry blue blooms
 willow  Tree with early catkins
 crocus  Early bulb, and a source of saffron
 almond  Nut crop that hires hives by the truckload
@@ -63,7 +63,7 @@ dances  Figures of eight on the comb, for instance
 cocoon  Silk wrapper for a pupa
 pupate  Change from grub toward adult
 emerge  Chew out of a capped cell
-mating  Purpose of a young queen's flight
+mating  Purpose of a young queen's outing
 flight  Trip on the wing
 buzzed  Sounded like a bee
 bumble  Big furry kind of bee
