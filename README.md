@@ -30,6 +30,7 @@ A comb of 20 words takes under a second, and one of 20,000 about ten. The exit c
 - On the grid, a number's cells are the six hexagons that touch it, in clockwise order. A letter never lands on a number, and two answers share at most one cell.
 - Every answer is one of the words that were read from the list, with its own clue. Answers are numbered in reading order.
 - The letters chosen for the puzzle's picture are its starters, all of them and no others, and it gets no arrow. Those chosen for the key's are the solution, in every cell.
+- The two pictures that go to be saved are drawn from the same puzzle, and neither takes the other's place.
 
 The proofs begin once the list has been read. They stop at which letter is chosen for which cell of the grid, and say nothing of the SVG that draws it, the rest of the page, or saving. Nor do they say that a search ends or finds a comb.
 

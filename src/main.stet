@@ -26,6 +26,24 @@ type ListIsOutput {}
 const ordinary_file = file_changes.SaveOptions { mode: 0o666 }
 
 fn run(options: Options) {
+  // The two pictures that go to be saved are one puzzle and its own key, each in its place.
+  claim before save(_, puzzle_svg, key_svg) {
+    any Puzzle.new(_, _) returned made {
+      page.render(made: made, sheet: :puzzle) returned puzzle_svg
+        and page.render(made: made, sheet: :key) returned key_svg
+    }
+  }
+
+  // The puzzle has only entries of the list, and without `--rows` it has them all.
+  claim before page.render(made, _, _) {
+    any words.parse_list(_) returned entries {
+      (every answer in made.comb.answers { entries.has(answer.entry) })
+        and (options.rows is not none or every entry in entries {
+          any answer in made.comb.answers { answer.entry == entry }
+        })
+    }
+  }
+
   (list, folder) = (options.list.path(), options.folder.path())
   if io.is_same_file(list, "{folder}/puzzle.svg") or io.is_same_file(list, "{folder}/key.svg") {
     fail ListIsOutput {}

@@ -18,6 +18,10 @@ const clue_gap = 6
 type Page { width: Int, y: Int = margin, parts: List<Html> = [] }
 
 pub fn render(made: Puzzle, sheet: Sheet, title: Str) -> Text {
+  // What's proved of `draw_comb` holds for this page, since it draws this puzzle and this sheet.
+  claim drawing.draw_comb called
+  claim before drawing.draw_comb(drawn, drawn_sheet) { drawn == made and drawn_sheet == sheet }
+
   picture = drawing.draw_comb(made, sheet)
   var page = Page { width: max(smallest_width, picture.width + 2 * margin) }
   page.add_title(title)
