@@ -4,7 +4,10 @@
 - **Should every word be used?** The spec doesn't say what shape the comb has. By default it grows until it holds the whole list, so its outline is irregular. `--rows` asks for a regular comb, and picks words from the list.
 - **What about a word that reads the same from two cells or in both directions,** such as MURMUR or BANANA? No starter letter could tell those readings apart. They put the same letters in the same cells, so they count as one way to enter the word. The word is accepted, and the key shows one reading.
 - **Does "just enough" mean the fewest possible?** It's taken to mean that none can be spared, as the spec's last rule says. The program also looks for the fewest, but cuts that search short where many ambiguities are tangled together.
-- **Should a clue or a title that spells out an answer be refused?** It would give that answer away. They're taken to be the editor's business, so they're printed as written, and rule 6 covers only what the program adds.
+- **Should a clue or a title that spells out an answer be refused?** It would give that answer away. They're taken to be the editor's business, so they're printed as written, and rule 6 covers only what the program adds. It's an easy slip, above all with `--rows`, where the editor doesn't know which words will meet. The program could warn of it, or refuse the list.
+- **Should two words with the same clue be refused?** They're accepted, and "once the clues are answered" is taken to mean that the solver knows which word belongs to which number. One who doesn't may find a second way, with the two exchanged.
+- **Should an answer of two words be noticed?** The word ends at the first space, so `yellow jacket  Striped raider` is YELLOW, with the clue "jacket Striped raider". Requiring a tab or two spaces before the clue would catch that, but would refuse lists that work today.
+- **Should capitals follow the list's language?** They follow Unicode's general rule, so Turkish i and ı both become I, and Greek keeps its accents. A word that's typed in capitals is shown as typed.
 
 ## Rules that must always hold
 1. Every answer circles its own number, from some cell, one way or the other.

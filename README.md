@@ -21,7 +21,7 @@ This picks 19 words from a longer list, to fill a perfect hexagon:
 - `--seed` picks another puzzle. The same words in the same order, with the same seed, give the same comb, so you can mend a clue and run it again.
 - `--title` is the heading of both pages.
 
-A comb of 20 words takes under a second, and one of 20,000 about ten. The exit code is 1 if the list has a mistake or no comb was found, and 2 for a bad option or a file that can't be read or saved.
+A comb of 20 words takes under a second, and one of 20,000 about ten. The exit code is 1 if the list has a mistake or no comb was found, and 2 for a bad option or a file that can't be read or saved. It's 101 if the pictures were saved but the summary couldn't be printed.
 
 ## How sure it is
 **Proved,** for every puzzle that's made:
@@ -32,16 +32,16 @@ A comb of 20 words takes under a second, and one of 20,000 about ten. The exit c
 - The letters chosen for the puzzle's picture are its starters, all of them and no others, and it gets no arrow. Those chosen for the key's are the solution, in every cell.
 - The two pictures that go to be saved are drawn from the same puzzle, and neither takes the other's place.
 
-The proofs begin once the list has been read. They stop at which letter is chosen for which cell of the grid, and say nothing of the SVG that draws it, the rest of the page, or saving. Nor do they say that a search ends or finds a comb.
+The proofs begin once the list has been read. They stop at which letter is chosen for which cell of the grid, and say nothing of the SVG that draws it, the rest of the page, or saving. Nor do they say that a search ends or finds a comb. The search for starters has no limit, so a very ambiguous comb could take a long time.
 
 **Checked on every run,** by checks that are proved to let no bad comb through:
 - Every answer circles its own number, neighbors agree in every shared cell, no word is used twice, and the comb is one piece. This check is also proved to accept every comb that keeps those rules.
 - Without `--rows`, the comb has every word that was read, or else the run stops.
 
 **Only tested:**
-- Reading the list, finding a comb at all, and that `--rows` gives the shape that was asked for.
+- Reading the list, finding a comb at all, naming the right words if none is found, and that `--rows` gives the shape that was asked for.
 - That the pictures show the puzzle that was proved. The tests work out where each mark of the SVG files lands on the page. They solve the puzzle with a separate plain solver, compare that with the key, and follow each of the key's arrows from its dot.
-- That the sheets can be read: nothing is off the page or on top of something else, cells can be told from wax in gray, and the instructions give the right number of starters. The tests use combs of up to 102 answers, and estimate text by Arial's widths. They don't run a browser, and another font may be wider.
+- That the sheets can be read: nothing is off the page or on top of something else, no hole is left blank, cells can be told from wax in gray, and the instructions give the right number of starters. The tests use combs of up to 102 answers and lists of up to 10,000 clues, and estimate text by Arial's widths. They don't run a browser, and another font may be wider. In a key, numbers from 10,000 on can touch their arrows.
 - That the rest of the puzzle's file gives nothing away. With the same shape and clues, and no starters, it's the same file whatever the answers are.
 - That no other choice of cells would need fewer starters. This is tested on small combs of real words, and may not hold for a very ambiguous comb.
-- That a failed run, or two at once, never leaves a key beside another puzzle.
+- That a failed run, or two at once, never leaves a key beside another puzzle, and that a full disk leaves the old pair as it was.
