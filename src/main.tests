@@ -162,6 +162,31 @@ test "a bad list is refused" with scenarios {
   })
 }
 
+test "two words with one clue are refused, and nothing is saved" with scenarios {
+  with_list("summer  Time of year\nautumn  Time of year\nnectar  Sweet drink\n", () => {
+    expect run_command(each("list out", "list out --rows 1"))
+      == refusal(1, "line 2: AUTUMN has the same clue as line 1")
+    expect read_file("out/puzzle.svg") is none and read_file("out/key.svg") is none
+  })
+}
+
+test "a repeated clue is named among the other mistakes" with scenarios {
+  list = "# Trees\nbee  Honey tree\nlinden  Honey tree\nnectar  Sweet drink\nacacia  HONEY   TREE\n"
+  with_list(list, () => {
+    expect run_command("list out --rows 1") == CommandResult {
+      exit_code: 1,
+      stderr: "honeycomb: line 2: \"bee\" isn't a word of six letters\n"
+        + "honeycomb: line 5: ACACIA has the same clue as line 3\n",
+    }
+  })
+}
+
+test "a question mark makes another clue" with scenarios {
+  with_list("summer  Time of year\nautumn  Time of year?\nnectar  Sweet drink\n", () => {
+    expect run_command("list out") == CommandResult { stdout: "3 answers, 0 starter letters\n" }
+  })
+}
+
 test "a word that fits nowhere is named" with scenarios {
   with_list("nectar Drink\nfizzly Sparkling\ndrones Males\n", () => {
     expect run_command("list out")
