@@ -44,6 +44,15 @@ fn run(options: Options) {
     }
   }
 
+  // No two clues on a sheet are the same, so a reader can tell which word goes with each number.
+  claim before page.render(made, _, _) {
+    every i, answer in made.comb.answers {
+      every j in 0..i {
+        words.plain_form(answer.entry.clue) != words.plain_form(made.comb.answers[j].entry.clue)
+      }
+    }
+  }
+
   (list, folder) = (options.list.path(), options.folder.path())
   if io.is_same_file(list, "{folder}/puzzle.svg") or io.is_same_file(list, "{folder}/key.svg") {
     fail ListIsOutput {}

@@ -23,14 +23,21 @@ pub fn text_of(word: Word) -> Text {
   text
 }
 
-// An accent is joined to its letter first, so that both ways of typing É give the same word.
 pub fn parse_word(written: Str) -> Word? {
-  letters = unicode.nfc(without_ligatures(written)).char_list()
+  letters = plain_form(written)
   if letters.size != 6 or not letters.all(c => unicode.is_letter(c) and not is_invisible(c)) {
     return none
   }
 
-  six.of(at => capital(letters[at]))
+  six.of(at => letters[at])
+}
+
+// The form in which texts are compared. Their letters are put in capitals, after each accent is
+// joined to its letter, so that both ways of typing É are the same.
+pub fn plain_form(written: Str) -> List<Char> {
+  unicode.nfc(without_ligatures(written))
+    .char_list()
+    .map(c => if unicode.is_letter(c) { capital(c) } else { c })
 }
 
 // Spells out Unicode's presentation forms, such as the single character for "fl". NFKC on the whole

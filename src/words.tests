@@ -105,6 +105,59 @@ test "no other character puts several letters in one cell" {
   }
 }
 
+// Clues are the same just when they have the same `sense`.
+table Clue       | typed: Str             | sense: Int {
+  plain          | "flower café"          | 1
+  capitals       | "FLOWER CAFÉ"          | 1
+  ligature       | "\u{fb02}ower café"    | 1
+  loose_accent   | "Flower cafe\u{301}"   | 1
+  spaces         | "flower \t\u{a0}café " | 1
+  no_accent      | "flower cafe"          | 2
+  no_space       | "flowercafé"           | 3
+  question       | "flower café?"         | 4
+  small_question | "flower café\u{fe56}"  | 5
+  sharp_s        | "straße"               | 6
+  large_sharp_s  | "STRAẞE"               | 6
+  double_s       | "strasse"              | 7
+  missing        | ""                     | 8
+}
+
+test "two clues are the same whatever their capitals, ligatures, accent keys and spaces" {
+  clues = Clue.all.filter(clue => clue != :missing)
+  for first in clues {
+    for second in clues {
+      expect complaints("nectar {first.typed}\npollen {second.typed}").is_empty()
+        == (first.sense != second.sense)
+    }
+  }
+}
+
+type Written = nectar | pollen | meadow | clover | summer | bee
+type Lines = List<(Written, Clue)> where 1 <= it.size <= 10
+
+test "each bad line gets one message, and only a good word's clue is compared" (lines: Lines) {
+  var expected = List<Text>(), compared = List<Int>()
+  for at, (written, clue) in lines {
+    (start, word) = ("line {at + 1}:", written.name.upper_ascii())
+    if written is :bee {
+      expected.push("{start} \"bee\" isn't a word of six letters")
+    } else if clue is :missing {
+      expected.push("{start} {word} has no clue")
+    } else if compared.first_where(other => lines[other].0 == written) is some(first) {
+      expected.push("{start} {word} is already on line {first + 1}")
+    } else {
+      if compared.first_where(other => lines[other].1.sense == clue.sense) is some(first) {
+        expected.push("{start} {word} has the same clue as line {first + 1}")
+      }
+
+      compared.push(at)
+    }
+  }
+
+  list = lines.map(((written, clue)) => "{written.name} {clue.typed}").join("\n")
+  expect complaints(list) == expected
+}
+
 test "no clue in the examples spells out a word of its list" {
   entries = parse_list(each(samples.hive_list, samples.bank_list))
   clues = entries.map(entry => entry.clue.upper_ascii()).join("\n")
