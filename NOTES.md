@@ -5,7 +5,6 @@
 - **What about a word that reads the same from two cells or in both directions,** such as MURMUR or BANANA? No starter letter could tell those readings apart. They put the same letters in the same cells, so they count as one way to enter the word. The word is accepted, and the key shows one reading.
 - **Does "just enough" mean the fewest possible?** It's taken to mean that none can be spared, as the spec's last rule says. The program also looks for the fewest, but cuts that search short where many ambiguities are tangled together.
 - **Should a clue or a title that spells out an answer be refused?** It would give that answer away. They're taken to be the editor's business, so they're printed as written, and rule 6 covers only what the program adds. It's an easy slip, above all with `--rows`, where the editor doesn't know which words will meet. The program could warn of it, or refuse the list.
-- **Should two words with the same clue be refused?** They're accepted, and "once the clues are answered" is taken to mean that the solver knows which word belongs to which number. One who doesn't may find a second way, with the two exchanged.
 - **Should an answer of two words be noticed?** The word ends at the first space, so `yellow jacket  Striped raider` is YELLOW, with the clue "jacket Striped raider". Requiring a tab or two spaces before the clue would catch that, but would refuse lists that work today.
 - **Should capitals follow the list's language?** They follow Unicode's general rule, so Turkish i and ı both become I, and Greek keeps its accents. A word that's typed in capitals is shown as typed.
 
@@ -17,11 +16,14 @@
 5. Every starter letter is needed: without it there would be a second way.
 6. The puzzle gives away nothing but its starters, and the key is the solution of that same puzzle.
 7. The comb is one piece, so no answer stands alone.
+8. No two clues on a sheet are the same.
 
 ## Other rules
 - A word is six letters of any alphabet, and is shown in capitals. É is one letter, and doesn't match E. ß is one letter, shown as ẞ. A printer's ligature, such as ﬂ, counts as the letters that it joins, but a digraph that's typed as one character, such as the Dutch Ĳ, fills one cell. Look-alikes from two alphabets, such as a Latin and a Cyrillic A, are different letters. Spaces, hyphens, digits and invisible letters are refused.
 - A line ends at any of Unicode's line breaks, such as a CR alone or a word processor's Shift-Return.
-- A list with a bad line, a missing clue or a repeated word is refused whole, and every such line is named.
+- A list with a bad line, a missing clue, a repeated word or a repeated clue is refused whole, with or without `--rows`. Every such line is named once, in the list's order, and a repeat points to the first line that has it.
+- Letters in clues are compared as they are in words, and a run of spaces counts as one. Any other difference, even a question mark, makes another clue.
+- A line that's refused for its word, or for having no clue, has its clue compared with no other. A line that's refused for a repeated clue still counts as using its word.
 - Without `--rows`, a word that no place is found for stops the run and is named. It's never dropped silently. The words that are named are those outside the largest comb that was found. The search doesn't try every comb, so another seed may find a place.
 - With `--rows`, a failure says whether the words can't fill the shape or the search gave up. The search is limited by a count of steps and not by the clock.
 - Rows are centered. Where the grid doesn't allow that, as in 3,3,3, they're staggered.

@@ -9,6 +9,8 @@ Build the program with `stet release -o out/honeycomb`. Then write a list, in UT
     nectar  Sweet reward at the bottom of a flower
     pollen  Gold dust carried home in leg baskets
 
+A list that repeats a word or a clue is refused.
+
 This grows a comb that holds every word of a list, and saves tmp/may/puzzle.svg and tmp/may/key.svg:
 
     out/honeycomb examples/hive.txt tmp/may
@@ -29,16 +31,18 @@ A comb of 20 words takes under a second, and one of 20,000 about ten. The exit c
 - Every starter letter is needed: without it, a second set would fit.
 - On the grid, a number's cells are the six hexagons that touch it, in clockwise order. A letter never lands on a number, and two answers share at most one cell.
 - Every answer is one of the words that were read from the list, with its own clue. Answers are numbered in reading order.
+- No two clues on a sheet are the same, once their letters are put in the form that words are compared in.
 - The letters chosen for the puzzle's picture are its starters, all of them and no others, and it gets no arrow. Those chosen for the key's are the solution, in every cell.
 - The two pictures that go to be saved are drawn from the same puzzle, and neither takes the other's place.
 
-The proofs begin once the list has been read. They stop at which letter is chosen for which cell of the grid, and say nothing of the SVG that draws it, the rest of the page, or saving. Nor do they say that a search ends or finds a comb. The search for starters has no limit, so a very ambiguous comb could take a long time.
+Apart from the rule on repeated clues, the proofs begin once the list has been read. They stop at which letter is chosen for which cell of the grid, and say nothing of the SVG that draws it, the rest of the page, or saving. Nor do they say that a search ends or finds a comb. The search for starters has no limit, so a very ambiguous comb could take a long time.
 
 **Checked on every run,** by checks that are proved to let no bad comb through:
 - Every answer circles its own number, neighbors agree in every shared cell, no word is used twice, and the comb is one piece. This check is also proved to accept every comb that keeps those rules.
 - Without `--rows`, the comb has every word that was read, or else the run stops.
 
 **Only tested:**
+- That the form in which words and clues are compared ignores capitals, ligatures, the way an accent was typed and runs of spaces, and nothing else.
 - Reading the list, finding a comb at all, naming the right words if none is found, and that `--rows` gives the shape that was asked for.
 - That the pictures show the puzzle that was proved. The tests work out where each mark of the SVG files lands on the page. They solve the puzzle with a separate plain solver, compare that with the key, and follow each of the key's arrows from its dot.
 - That the sheets can be read: nothing is off the page or on top of something else, no hole is left blank, cells can be told from wax in gray, and the instructions give the right number of starters. The tests use combs of up to 102 answers and lists of up to 10,000 clues, and estimate text by Arial's widths. They don't run a browser, and another font may be wider. In a key, numbers from 10,000 on can touch their arrows.

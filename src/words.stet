@@ -11,6 +11,7 @@ pub type Mistake =
   | not_six_letters(written: Text)
   | no_clue(word: Word)
   | repeated(word: Word, first_line: Int)
+  | same_clue(word: Word, first_line: Int)
 
 pub data BadLine { number: Int, mistake: Mistake }
 
@@ -40,12 +41,20 @@ pub fn plain_form(written: Str) -> List<Char> {
     .map(c => if unicode.is_letter(c) { capital(c) } else { c })
 }
 
-// Spells out Unicode's presentation forms, such as the single character for "fl". NFKC on the whole
-// word would also split the Dutch Ĳ, and make letters of signs such as ™.
+// NFKC on the whole text would also split the Dutch Ĳ, and make letters of signs such as ™.
 fn without_ligatures(written: Str) -> Text {
-  written.char_list()
-    .map(c => if c is '\u{fb00}'..='\u{fefc}' { unicode.nfkc("{c}") } else { "{c}" })
-    .join("")
+  var spelled = ""
+  for c in written.chars {
+    if is_ligature(c) { spelled.add(unicode.nfkc("{c}")) } else { spelled.push_char(c) }
+  }
+
+  spelled
+}
+
+// Unicode's presentation forms of letters, such as the single character for "fl". The rial sign
+// joins letters too, but the other signs among them are punctuation.
+fn is_ligature(c: Char) -> Bool {
+  c is '\u{fb00}'..='\u{fefc}' and (unicode.is_letter(c) or c == '\u{fdfc}')
 }
 
 // Unicode's usual capital for ß is SS, which needs two cells, so `upper_char` leaves it as it is.
@@ -73,9 +82,21 @@ fn is_line_break(c: Char) -> Bool {
   c is '\n' | '\r' | '\u{b}' | '\u{c}' | '\u{85}' | '\u{2028}' | '\u{2029}'
 }
 
+spec fn has_different_clues(entries: [Entry]) -> Bool {
+  every i in 0..entries.size {
+    every j in 0..i { plain_form(entries[i].clue) != plain_form(entries[j].clue) }
+  }
+}
+
 pub fn parse_list(text: Str) -> List<Entry> {
-  var entries = List<Entry>(), bad_lines = List<BadLine>(), line_of = Map<Word, Int>()
+  claim if succeeds { has_different_clues(result) }
+
+  var entries = List<Entry>(), bad_lines = List<BadLine>()
+  var line_of_word = Map<Word, Int>(), line_of_clue = Map<List<Char>, Int>()
   for index, raw_line in lines_of(text.trim_prefix("\u{feff}")) {
+    invariant has_different_clues(entries)
+    invariant every entry in entries { line_of_clue.has(plain_form(entry.clue)) }
+
     line = unicode.trim(raw_line)
     if line.is_empty() or line.starts_with("#") { continue }
 
@@ -85,10 +106,18 @@ pub fn parse_list(text: Str) -> List<Entry> {
       continue
     }
 
-    if line_of.get(entry.word) is some(first_line) {
+    if line_of_word.get(entry.word) is some(first_line) {
       bad_lines.push(BadLine { number, mistake: :repeated(entry.word, first_line) })
+      continue
+    }
+
+    // The word is taken even if its clue is refused.
+    line_of_word[entry.word] = number
+    clue = plain_form(entry.clue)
+    if line_of_clue.get(clue) is some(first_line) {
+      bad_lines.push(BadLine { number, mistake: :same_clue(entry.word, first_line) })
     } else {
-      line_of[entry.word] = number
+      line_of_clue[clue] = number
       entries.push(entry)
     }
   }
@@ -103,6 +132,7 @@ pub fn BadLine.message(self) -> Text {
     :not_six_letters(written) => "\"{written}\" isn't a word of six letters"
     :no_clue(word) => "{text_of(word)} has no clue"
     :repeated(word, first_line) => "{text_of(word)} is already on line {first_line}"
+    :same_clue(word, first_line) => "{text_of(word)} has the same clue as line {first_line}"
   }
 
   "line {@number}: {problem}"

@@ -86,6 +86,7 @@ test "a ligature counts as the letters that it joins" {
   expect complaints("\u{fb02}owers Blooms")
     == ["line 1: \"\u{fb02}owers\" isn't a word of six letters"]
   expect read_back("\u{fb02}ower Bloom") == ["FLOWER=Bloom"]
+  expect parse_word("ab\u{fdfc}") == samples.word("ab\u{631}\u{6cc}\u{627}\u{644}")
 }
 
 // Unicode can spell these in plain letters too, but their own alphabets write each as one.
