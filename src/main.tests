@@ -187,6 +187,69 @@ test "a question mark makes another clue" with scenarios {
   })
 }
 
+fn expect_printed(list: Str, options: Str, lines: [Str]) {
+  with_list(list, () => {
+    expect run_command("list out {options}") == CommandResult { stdout: lines.join("\n") + "\n" }
+  })
+}
+
+test "a clue that gives away its own answer is warned of, and printed as written" with scenarios {
+  with_list("nectar  Sweet nectar of the gods\n", () => {
+    expect run_command("list out") == CommandResult {
+      stdout: "1 answer, 2 starter letters\nwarning: the clue on line 1 gives away NECTAR\n",
+    }
+
+    expect saved("out/puzzle.svg").contains(">Sweet nectar of the gods<")
+  })
+}
+
+test "warnings come title first, then by line, then by first appearance" with scenarios {
+  list = """
+    # June
+    pollen  Wild\u{fb02}ower dust, on a beekeeper's sleeve or a FLOWER
+
+    keeper  One who may keep erasing the pol-len count
+    flower  Pollen source
+    """
+  expect_printed(list, `--title "The Keeper's Flowers"`, [
+    "3 answers, 3 starter letters",
+    "warning: the title gives away KEEPER",
+    "warning: the title gives away FLOWER",
+    "warning: the clue on line 2 gives away FLOWER",
+    "warning: the clue on line 2 gives away KEEPER",
+    "warning: the clue on line 5 gives away POLLEN",
+  ])
+}
+
+test "a word that --rows left out is neither looked for nor has its clue searched" with scenarios {
+  list = "nectar  It goes with pollen\npollen  It goes with nectar\n"
+  expect_printed(list, "--rows 1", ["1 answer, 2 starter letters"])
+}
+
+test "an answer with an accent is given away only with its accent" with scenarios {
+  expect_printed("étoile  Etoile, with its accent\nmeadow  Where an e\u{301}toile shines\n", "", [
+    "2 answers, 2 starter letters",
+    "warning: the clue on line 2 gives away ÉTOILE",
+  ])
+}
+
+test "the default title can give an answer away" with scenarios {
+  expect_printed("around  On every side\n", "", [
+    "1 answer, 2 starter letters",
+    "warning: the title gives away AROUND",
+  ])
+}
+
+test "a run that can't make or save its puzzle prints no warning" with scenarios {
+  with_list("nectar Sweet nectar\n", () => {
+    expect run_command("list out --rows 2")
+      == refusal(1, "those rows take 2 words, and the list has 1")
+
+    write_file("out/key.svg/in the way", "")
+    expect run_command("list out") is CommandResult { exit_code: 2, stdout: "", .. }
+  })
+}
+
 test "a word that fits nowhere is named" with scenarios {
   with_list("nectar Drink\nfizzly Sparkling\ndrones Males\n", () => {
     expect run_command("list out")
