@@ -240,6 +240,68 @@ test "the default title can give an answer away" with scenarios {
   ])
 }
 
+// Texts are built from these. `seen` is what a reader sees, in capitals, with r for R and its
+// tilde.
+table Piece    | typed: Str      | seen: Str {
+  nectar       | "Nectar"        | "NECTAR"
+  nec          | "nec"           | "NEC"
+  tar          | "TAR"           | "TAR"
+  tar_tilde    | "tar\u{303}"    | "TAr"
+  tar_selector | "tar\u{fe0e}"   | "TAR."
+  get          | "get"           | "GET"
+  flower       | "\u{fb02}ower"  | "FLOWER"
+  accent       | "étoile"        | "ÉTOILE"
+  loose_accent | "E\u{301}toile" | "ÉTOILE"
+  no_accent    | "etoile"        | "ETOILE"
+  space        | " "             | " "
+  hyphen       | "-"             | "-"
+}
+
+type Pieces = List<Piece> where it.size <= 6
+
+fn typed(pieces: [Piece]) -> Text { pieces.map(piece => piece.typed).join("") }
+
+fn warnings_for(name: Str, pieces: [Piece], answers: [Str]) -> List<Text> {
+  seen = pieces.map(piece => piece.seen).join("")
+  answers
+    .filter(answer => seen.contains(answer))
+    .sorted_by(answer => seen.cut_text(answer).0.size)
+    .map(answer => "warning: {name} gives away {answer}")
+}
+
+table Rows | option: Str {
+  grown    | ""
+  one      | "--rows 1"
+  two      | "--rows 2"
+  three    | "--rows 3"
+}
+
+test "the warnings name just the answers that a reader could see on the sheet" (
+  title: Pieces,
+  clues: [Pieces; 4],
+  rows: Rows,
+  seed: u8,
+) with scenarios {
+  set_time_limit(120s)
+  listed: List<Str> = ["NECTAR", "TARGET", "FLOWER", "ÉTOILE"]
+  var list = ""
+  for at, word in listed { list.add("# Not {word}\n\n{word} {at}{typed(clues[at])}\n") }
+
+  with_list(list, () => {
+    ran = run_command("list out --title='{typed(title)}' --seed {seed} {rows.option}")
+    answers = listed.filter(word => saved("out/key.svg").contains(">{word} – "))
+    var expected = warnings_for("the title", title, answers)
+    for at, word in listed {
+      if answers.has(word) {
+        expected.append(warnings_for("the clue on line {3 * at + 3}", clues[at], answers))
+      }
+    }
+
+    expect ran.exit_code == 0 and ran.stdout.starts_with("{answers.size} answer")
+    expect ran.stdout.lines()[1..].join("\n") == expected.join("\n")
+  })
+}
+
 test "a run that can't make or save its puzzle prints no warning" with scenarios {
   with_list("nectar Sweet nectar\n", () => {
     expect run_command("list out --rows 2")
