@@ -23,6 +23,11 @@ This picks 19 words from a longer list, to fill a perfect hexagon:
 - `--seed` picks another puzzle. The same words in the same order, with the same seed, give the same comb, so you can mend a clue and run it again.
 - `--title` is the heading of both pages.
 
+If the title or a printed clue spells out one of the comb's answers, the puzzle is still made as written, and the exit code is 0. A line for each giveaway follows the summary on standard output:
+
+    warning: the title gives away POLLEN
+    warning: the clue on line 4 gives away KEEPER
+
 A comb of 20 words takes under a second, and one of 20,000 about ten. The exit code is 1 if the list has a mistake or no comb was found, and 2 for a bad option or a file that can't be read or saved. It's 101 if the pictures were saved but the summary couldn't be printed.
 
 ## How sure it is

@@ -63,7 +63,7 @@ fn words_of_a_comb(count: Int, edit rng: Rng) -> List<Entry> {
       letters.get_or_insert(site.cell(side), if rng.chance(0.5) { 'X' } else { 'Y' })
     })
 
-    Entry { word: made_up, clue: "A clue" }
+    Entry { word: made_up, clue: "A clue", line: at + 1 }
   })
 }
 

@@ -4,6 +4,7 @@ import file_changes
 import io
 import random
 import ./fill
+import ./giveaways
 import ./grow
 import ./page
 import ./puzzle { Puzzle }
@@ -68,6 +69,7 @@ fn run(options: Options) {
   made = Puzzle(filled)
   save(folder, page.render(made, :puzzle, options.title), page.render(made, :key, options.title))
   Console.print(summary(made))
+  for giveaway in giveaways.find(made.comb, options.title) { Console.print(giveaway.warning()) }
 }
 
 // Both pictures are written in full before anything old is touched. Then the old key goes first and

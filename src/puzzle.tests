@@ -75,7 +75,7 @@ test "answers in one piece make a puzzle that the model finds fair" (
 
     if answers.any(answer => answer.entry.word == word) { continue }
     placement = Placement { start: 0, is_clockwise: true }
-    answers.push(Answer { site, entry: Entry { word, clue: "A clue" }, placement })
+    answers.push(Answer { site, entry: Entry { word, clue: "A clue", line: at + 1 }, placement })
   }
 
   filled = Comb.of(answers)

@@ -10,7 +10,7 @@ pub fn word(text: Str) -> Word {
   words.parse_word(text) else panic("the test's word has six letters")
 }
 
-pub fn entry(text: Str) -> Entry { Entry { word: word(text), clue: "A clue" } }
+pub fn entry(text: Str) -> Entry { Entry { word: word(text), clue: "A clue", line: 1 } }
 
 pub const hive_list: Str = embed "../examples/hive.txt"
 pub const bank_list: Str = embed "../examples/bank.txt"
@@ -35,7 +35,7 @@ pub fn block_of_answers(columns: Int, rows: Int, edit rng: Rng) -> List<Answer> 
 
     clue = "Clue {at}" + " and so on".repeat(rng.below(8))
     placement = Placement { start: 0, is_clockwise: true }
-    Answer { site, entry: Entry { word: made_up, clue }, placement }
+    Answer { site, entry: Entry { word: made_up, clue, line: at + 1 }, placement }
   })
 }
 

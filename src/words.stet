@@ -5,7 +5,8 @@ import ./six
 // Six letters, in capitals.
 pub type Word = [Char; 6]
 
-pub data Entry { word: Word, clue: Text }
+// `line` is where it stands in the list, counting from 1.
+pub data Entry { word: Word, clue: Text, line: Int }
 
 pub type Mistake =
   | not_six_letters(written: Text)
@@ -64,12 +65,12 @@ fn capital(letter: Char) -> Char {
 
 fn is_invisible(c: Char) -> Bool { c.is_space() or unicode.is_default_ignorable(c) }
 
-fn parse_entry(line: Str) -> Entry {
+fn parse_entry(line: Str, number: Int) -> Entry {
   parts = unicode.words(line)
   word = parse_word(parts[0]) else fail Mistake.not_six_letters(parts[0])
   clue = parts[1..].join(" ")
   if clue.chars.all(is_invisible) { fail Mistake.no_clue(word) }
-  Entry { word, clue }
+  Entry { word, clue, line: number }
 }
 
 // `Str.lines` knows only LF and CR LF. Any other break would pass for a space, and the next word
@@ -101,7 +102,7 @@ pub fn parse_list(text: Str) -> List<Entry> {
     if line.is_empty() or line.starts_with("#") { continue }
 
     number = index + 1
-    entry = parse_entry(line) catch mistake {
+    entry = parse_entry(line, number) catch mistake {
       bad_lines.push(BadLine { number, mistake })
       continue
     }

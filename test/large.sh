@@ -34,3 +34,10 @@ expect_answers 100 --rows 10,10,10,10,10,10,10,10,10,10
 make_list ab 64 > list
 expect_answers 64
 expect_answers 40 --rows 40
+
+# Each of these clues gives away its own answer, and no other. slow/largest.sh passes a larger size.
+size=${1:-3000}
+make_list etaoinsrhldc "$size" | awk '{ print $0, "is for", $1 }' > list
+expect_answers "$size" > summary
+awk '{ print "warning: the clue on line", NR, "gives away", toupper($1) }' list > expected
+tail -n +2 summary | cmp - expected
