@@ -37,6 +37,7 @@ A comb of 20 words takes under a second, and one of 20,000 about ten. The exit c
 - On the grid, a number's cells are the six hexagons that touch it, in clockwise order. A letter never lands on a number, and two answers share at most one cell.
 - Every answer is one of the words that were read from the list, with its own clue. Answers are numbered in reading order.
 - No two clues on a sheet are the same, once their letters are put in the form that words are compared in.
+- The summary is followed by a warning for every answer of the comb that its title or one of its clues spells out in that form, and for nothing else. Neither is printed unless the save succeeded.
 - The letters chosen for the puzzle's picture are its starters, all of them and no others, and it gets no arrow. Those chosen for the key's are the solution, in every cell.
 - The two pictures that go to be saved are drawn from the same puzzle, and neither takes the other's place.
 
@@ -48,6 +49,7 @@ Apart from the rule on repeated clues, the proofs begin once the list has been r
 
 **Only tested:**
 - That the form in which words and clues are compared ignores capitals, ligatures, the way an accent was typed and runs of spaces, and nothing else.
+- The warnings' wording, line numbers and order, that none is repeated, and which marks count as an accent on an answer's last letter.
 - Reading the list, finding a comb at all, naming the right words if none is found, and that `--rows` gives the shape that was asked for.
 - That the pictures show the puzzle that was proved. The tests work out where each mark of the SVG files lands on the page. They solve the puzzle with a separate plain solver, compare that with the key, and follow each of the key's arrows from its dot.
 - That the sheets can be read: nothing is off the page or on top of something else, no hole is left blank, cells can be told from wax in gray, and the instructions give the right number of starters. The tests use combs of up to 102 answers and lists of up to 10,000 clues, and estimate text by Arial's widths. They don't run a browser, and another font may be wider. In a key, numbers from 10,000 on can touch their arrows.

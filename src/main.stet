@@ -4,7 +4,7 @@ import file_changes
 import io
 import random
 import ./fill
-import ./giveaways
+import ./giveaways { Giveaway }
 import ./grow
 import ./page
 import ./puzzle { Puzzle }
@@ -54,6 +54,21 @@ fn run(options: Options) {
     }
   }
 
+  // Nothing is printed until the puzzle is saved.
+  claim before Console.print(_) { save returned _ }
+
+  // The summary is followed by a warning for each giveaway on the puzzle's sheet, and no more.
+  claim if succeeds {
+    any page.render(made, sheet, title) returned _ {
+      any giveaways.find(searched, searched_title) returned found {
+        sheet is :puzzle
+          and searched == made.comb
+          and searched_title == title
+          and io.printed() == report_of(made, found)
+      }
+    }
+  }
+
   (list, folder) = (options.list.path(), options.folder.path())
   if io.is_same_file(list, "{folder}/puzzle.svg") or io.is_same_file(list, "{folder}/key.svg") {
     fail ListIsOutput {}
@@ -68,8 +83,18 @@ fn run(options: Options) {
 
   made = Puzzle(filled)
   save(folder, page.render(made, :puzzle, options.title), page.render(made, :key, options.title))
+  print_report(made, giveaways.find(made.comb, options.title))
+}
+
+spec fn report_of(made: Puzzle, found: [Giveaway]) -> [u8] {
+  "{summary(made)}\n".bytes + found.flat_map(giveaway => "{giveaway.warning()}\n".bytes)
+}
+
+fn print_report(made: Puzzle, found: [Giveaway]) {
+  claim io.printed() == report_of(made, found)
+
   Console.print(summary(made))
-  for giveaway in giveaways.find(made.comb, options.title) { Console.print(giveaway.warning()) }
+  for giveaway in found { Console.print(giveaway.warning()) }
 }
 
 // Both pictures are written in full before anything old is touched. Then the old key goes first and
