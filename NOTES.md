@@ -1,25 +1,24 @@
 # Notes
 
 ## Open questions
-- **Should every word be used?** The spec doesn't say what shape the comb has. By default it grows until it holds the whole list, so its outline is irregular. `--rows` asks for a regular comb, and picks words from the list.
-- **What about a word that reads the same from two cells or in both directions,** such as MURMUR or BANANA? No starter letter could tell those readings apart. They put the same letters in the same cells, so they count as one way to enter the word. The word is accepted, and the key shows one reading.
-- **Does "just enough" mean the fewest possible?** It's taken to mean that none can be spared, as the spec's last rule says. The program also looks for the fewest, but cuts that search short where many ambiguities are tangled together.
-- **Should an answer of two words be noticed?** The word ends at the first space, so `yellow jacket  Striped raider` is YELLOW, with the clue "jacket Striped raider". Requiring a tab or two spaces before the clue would catch that, but would refuse lists that work today.
-- **Should capitals follow the list's language?** They follow Unicode's general rule, so Turkish i and ı both become I, and Greek keeps its accents. A word that's typed in capitals is shown as typed.
+- **Should characters that can't be seen be ignored in clues and titles?** They aren't, since any difference but those listed below makes another clue. So two clues that differ only by a soft hyphen or a zero-width space are accepted, though they look the same on the sheet, and an answer with one inside it isn't warned of. Pasted text can have them.
 
 ## Rules that must always hold
 1. Every answer circles its own number, from some cell, one way or the other.
 2. Neighboring answers agree in every shared cell.
 3. No word is used twice.
-4. Once the clues are answered, there is only one way to enter them.
-5. Every starter letter is needed: without it there would be a second way.
+4. Once the clues are answered, there is only one way to enter them. Readings that put the same letters in the same cells, as with BANANA, are one way, and the key shows one of them.
+5. Every starter letter is needed: without it there would be a second way. That's what "just enough" means, so they needn't be the fewest possible.
 6. Apart from the editor's title and clues, the puzzle gives away nothing but its starters, and the key is the solution of that same puzzle.
 7. The comb is one piece, so no answer stands alone.
 8. No two clues on a sheet are the same.
 9. The editor is warned of every answer that the title or a printed clue gives away, and of nothing else.
+10. A list that's still accepted gives the same two pictures as before, for the same options.
 
 ## Other rules
 - A word is six letters of any alphabet, and is shown in capitals. É is one letter, and doesn't match E. ß is one letter, shown as ẞ. A printer's ligature, such as ﬂ, counts as the letters that it joins, but a digraph that's typed as one character, such as the Dutch Ĳ, fills one cell. Look-alikes from two alphabets, such as a Latin and a Cyrillic A, are different letters. Spaces, hyphens, digits and invisible letters are refused.
+- Capitals follow Unicode's general rule, so Turkish i and ı both become I, and Greek keeps its accents. A word that's typed in capitals is shown as typed.
+- The word ends at the first space, so `yellow jacket` is YELLOW, and "jacket" begins its clue.
 - A line ends at any of Unicode's line breaks, such as a CR alone or a word processor's Shift-Return.
 - A list with a bad line, a missing clue, a repeated word or a repeated clue is refused whole, with or without `--rows`. Every such line is named once, in the list's order, and a repeat points to the first line that has it.
 - Letters in clues are compared as they are in words, and a run of spaces counts as one. Any other difference, even a question mark, makes another clue.
@@ -27,7 +26,7 @@
 - A text gives an answer away if the answer's six letters stand together in it, in order, compared as above. So "Beekeeper's" gives away KEEPER, but "keep erasing" doesn't. An accent on the sixth letter makes it another letter, even where Unicode has no one character for both.
 - Only the comb's answers are looked for, and only in its clues, an answer's own included, and in the title, even the default one.
 - The title's warnings come first, and then the clues', by their line in the list, where blank lines and comments count. Within one text, each answer is named once, in the order of first appearance. A run that fails to make or save its puzzle prints no warning.
-- Without `--rows`, a word that no place is found for stops the run and is named. It's never dropped silently. The words that are named are those outside the largest comb that was found. The search doesn't try every comb, so another seed may find a place.
+- Without `--rows`, every word is used, so the comb's outline is irregular. A word that no place is found for stops the run and is named. It's never dropped silently. The words that are named are those outside the largest comb that was found. The search doesn't try every comb, so another seed may find a place.
 - With `--rows`, a failure says whether the words can't fill the shape or the search gave up. The search is limited by a count of steps and not by the clock.
 - Rows are centered. Where the grid doesn't allow that, as in 3,3,3, they're staggered.
 - A tight comb often needs no starter letters, and then it gets none.

@@ -9,7 +9,10 @@ Build the program with `stet release -o out/honeycomb`. Then write a list, in UT
     nectar  Sweet reward at the bottom of a flower
     pollen  Gold dust carried home in leg baskets
 
-A list that repeats a word or a clue is refused.
+A list that repeats a word or a clue is refused. Reading it has three limits:
+- The word ends at the first space, so `yellow jacket` is YELLOW.
+- Any line break ends a line, even a Shift-Return inside a clue.
+- Capitals follow Unicode's general rule, so type Turkish or Greek words in capitals.
 
 This grows a comb that holds every word of a list, and saves tmp/may/puzzle.svg and tmp/may/key.svg:
 
