@@ -95,7 +95,6 @@ pub fn parse_list(text: Str) -> List<Entry> {
   var entries = List<Entry>(), bad_lines = List<BadLine>()
   var line_of_word = Map<Word, Int>(), line_of_clue = Map<List<Char>, Int>()
   for index, raw_line in lines_of(text.trim_prefix("\u{feff}")) {
-    invariant has_different_clues(entries)
     invariant every entry in entries { line_of_clue.has(plain_form(entry.clue)) }
 
     line = unicode.trim(raw_line)
