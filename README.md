@@ -58,4 +58,5 @@ Apart from the rule on repeated clues, the proofs begin once the list has been r
 - That the sheets can be read: nothing is off the page or on top of something else, no hole is left blank, cells can be told from wax in gray, and the instructions give the right number of starters. The tests use combs of up to 102 answers and lists of up to 10,000 clues, and estimate text by Arial's widths. They don't run a browser, and another font may be wider. In a key, numbers from 10,000 on can touch their arrows.
 - That the rest of the puzzle's file gives nothing away. With the same shape and clues, and no starters, it's the same file whatever the answers are.
 - That no other choice of cells would need fewer starters. This is tested on small combs of real words, and may not hold for a very ambiguous comb.
+- That the same list and options still give the same two pictures. Those of two examples are pinned.
 - That a failed run, or two at once, never leaves a key beside another puzzle, and that a full disk leaves the old pair as it was.
