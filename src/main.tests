@@ -289,7 +289,7 @@ test "the warnings name just the answers that a reader could see on the sheet" (
 
   with_list(list, () => {
     ran = run_command("list out --title='{typed(title)}' --seed {seed} {rows.option}")
-    answers = listed.filter(word => saved("out/key.svg").contains(">{word} – "))
+    answers = listed.filter(word => saved("out/key.svg").contains(">{word} –"))
     var expected = warnings_for("the title", title, answers)
     for at, word in listed {
       if answers.has(word) {
