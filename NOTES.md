@@ -1,7 +1,7 @@
 # Notes
 
 ## Open questions
-- **Should characters that can't be seen be ignored in clues and titles?** They aren't, since any difference but those listed below makes another clue. So two clues that differ only by a soft hyphen or a zero-width space are accepted, though they look the same on the sheet, and an answer with one inside it isn't warned of. Pasted text can have them.
+None.
 
 ## Rules that must always hold
 1. Every answer circles its own number, from some cell, one way or the other.
@@ -14,23 +14,32 @@
 8. No two clues on a sheet are the same.
 9. The editor is warned of every answer that the title or a printed clue gives away, and of nothing else.
 10. A list that's still accepted gives the same two pictures as before, for the same options.
+11. A puzzle has every theme word, no avoided word unless it's a theme word, and just the number of answers that was asked for.
+12. answers.txt gives exactly the answers and clues of the puzzle beside it, and never lies beside another.
+13. The same words, options and seed give the same comb, whatever the clues are. Avoiding a word gives the comb that commenting out its line would.
 
 ## Other rules
 - A word is six letters of any alphabet, and is shown in capitals. É is one letter, and doesn't match E. ß is one letter, shown as ẞ. A printer's ligature, such as ﬂ, counts as the letters that it joins, but a digraph that's typed as one character, such as the Dutch Ĳ, fills one cell. Look-alikes from two alphabets, such as a Latin and a Cyrillic A, are different letters. Spaces, hyphens, digits and invisible letters are refused.
 - Capitals follow Unicode's general rule, so Turkish i and ı both become I, and Greek keeps its accents. A word that's typed in capitals is shown as typed.
 - The word ends at the first space, so `yellow jacket` is YELLOW, and "jacket" begins its clue.
 - A line ends at any of Unicode's line breaks, such as a CR alone or a word processor's Shift-Return.
-- A list with a bad line, a missing clue, a repeated word or a repeated clue is refused whole, with or without `--rows`. Every such line is named once, in the list's order, and a repeat points to the first line that has it.
-- Letters in clues are compared as they are in words, and a run of spaces counts as one. Any other difference, even a question mark, makes another clue.
+- A list with a bad line, a missing clue, a repeated word or a repeated clue is refused whole, whatever the options, even if that line's word is avoided. Every such line is named once, in the list's order, and a repeat points to the first line that has it.
+- Letters in clues are compared as they are in words, characters that can't be seen are ignored, and a run of spaces counts as one. Any other difference, even a question mark, makes another clue.
+- The characters that can't be seen are those that Unicode calls ignorable, such as a soft hyphen or a zero-width space. They're still printed as they were typed.
 - A line that's refused for its word, or for having no clue, has its clue compared with no other. A line that's refused for a repeated clue still counts as using its word.
 - A text gives an answer away if the answer's six letters stand together in it, in order, compared as above. So "Beekeeper's" gives away KEEPER, but "keep erasing" doesn't. An accent on the sixth letter makes it another letter, even where Unicode has no one character for both.
 - Only the comb's answers are looked for, and only in its clues, an answer's own included, and in the title, even the default one.
 - The title's warnings come first, and then the clues', by their line in the list, where blank lines and comments count. Within one text, each answer is named once, in the order of first appearance. A run that fails to make or save its puzzle prints no warning.
-- Without `--rows`, every word is used, so the comb's outline is irregular. A word that no place is found for stops the run and is named. It's never dropped silently. The words that are named are those outside the largest comb that was found. The search doesn't try every comb, so another seed may find a place.
+- A file for `--avoid` is read like a list, but only each line's first word counts. Every word in those files that isn't six letters is named with its file and line, once the list itself has no mistake.
+- Theme words are compared as the list's words are. Their order and repeats make no difference, nor do spaces around them, and a second `--theme` adds to the first. Messages name them in Unicode's order if they aren't in the list, and otherwise in the list's.
+- Theme words that aren't in the list are reported first, then that no word is left, then too many theme words, and then too few words. The words that are counted are those that aren't kept out.
+- With `--count`, a failure names the theme words outside the largest comb that was found, if there are any.
+- With neither `--rows` nor `--count`, every word that isn't kept out is used, so the comb's outline is irregular. A word that no place is found for stops the run and is named. It's never dropped silently. The words that are named are those outside the largest comb that was found. The search doesn't try every comb, so another seed may find a place.
 - With `--rows`, a failure says whether the words can't fill the shape or the search gave up. The search is limited by a count of steps and not by the clock.
 - Rows are centered. Where the grid doesn't allow that, as in 3,3,3, they're staggered.
 - A tight comb often needs no starter letters, and then it gets none.
 - Answers are numbered in reading order.
 - Holes and narrow inlets of the comb are drawn as dark cells, some with a bee, and take no letter.
 - The page is 800 pixels wide, or wider if the comb needs it, and as long as its clues.
-- The folder is made if it's missing, and an earlier puzzle.svg and key.svg there are replaced, and keep their permissions. If either can't be written, as on a full disk or where it's read-only or a symbolic link, both stay as they were. A kill or a disk error at the moment when they're swapped may leave a puzzle with no key.
+- The folder is made if it's missing, and an earlier puzzle.svg, key.svg and answers.txt there are replaced, and keep their permissions. If one can't be written, as on a full disk or where it's read-only or a symbolic link, all three stay as they were. A kill or a disk error at the moment when they're swapped may leave a puzzle with no key or no answers.txt.
+- A run is refused if its list, or a file for `--avoid`, is one of the three that it would save, under any name.
