@@ -79,9 +79,7 @@ fn found_in(source: Source, letters: [Char], answers: Set<Word>) -> List<Giveawa
 }
 
 // An accent stays apart from its letter where Unicode has no one character for both, as with R̃.
-fn is_accent(c: Char) -> Bool {
-  unicode.category(c) is :nonspacing_mark and not unicode.is_default_ignorable(c)
-}
+fn is_accent(c: Char) -> Bool { unicode.category(c) is :nonspacing_mark }
 
 pub fn Giveaway.warning(self) -> Text {
   text = match @source {

@@ -233,6 +233,14 @@ test "an answer with an accent is given away only with its accent" with scenario
   ])
 }
 
+test "a character that can't be seen doesn't hide a giveaway" with scenarios {
+  expect_printed("nectar  Sweet nec\u{ad}tar\n", "--title N\u{200b}ectar", [
+    "1 answer, 2 starter letters",
+    "warning: the title gives away NECTAR",
+    "warning: the clue on line 1 gives away NECTAR",
+  ])
+}
+
 test "the default title can give an answer away" with scenarios {
   expect_printed("around  On every side\n", "", [
     "1 answer, 2 starter letters",
@@ -242,19 +250,22 @@ test "the default title can give an answer away" with scenarios {
 
 // Texts are built from these. `seen` is what a reader sees, in capitals, with r for R and its
 // tilde.
-table Piece    | typed: Str      | seen: Str {
-  nectar       | "Nectar"        | "NECTAR"
-  nec          | "nec"           | "NEC"
-  tar          | "TAR"           | "TAR"
-  tar_tilde    | "tar\u{303}"    | "TAr"
-  tar_selector | "tar\u{fe0e}"   | "TAR."
-  get          | "get"           | "GET"
-  flower       | "\u{fb02}ower"  | "FLOWER"
-  accent       | "étoile"        | "ÉTOILE"
-  loose_accent | "E\u{301}toile" | "ÉTOILE"
-  no_accent    | "etoile"        | "ETOILE"
-  space        | " "             | " "
-  hyphen       | "-"             | "-"
+table Piece    | typed: Str           | seen: Str {
+  nectar       | "Nectar"             | "NECTAR"
+  nec          | "nec"                | "NEC"
+  tar          | "TAR"                | "TAR"
+  tar_tilde    | "tar\u{303}"         | "TAr"
+  tar_selector | "tar\u{fe0e}"        | "TAR"
+  tar_parted   | "tar\u{200b}\u{303}" | "TAr"
+  soft_hyphen  | "\u{ad}"             | ""
+  zero_width   | "\u{200b}"           | ""
+  get          | "get"                | "GET"
+  flower       | "\u{fb02}ower"       | "FLOWER"
+  accent       | "étoile"             | "ÉTOILE"
+  loose_accent | "E\u{301}toile"      | "ÉTOILE"
+  no_accent    | "etoile"             | "ETOILE"
+  space        | " "                  | " "
+  hyphen       | "-"                  | "-"
 }
 
 type Pieces = List<Piece> where it.size <= 6

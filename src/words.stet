@@ -26,7 +26,7 @@ pub fn text_of(word: Word) -> Text {
 }
 
 pub fn parse_word(written: Str) -> Word? {
-  letters = plain_form(written)
+  letters = in_capitals(written)
   if letters.size != 6 or not letters.all(c => unicode.is_letter(c) and not is_invisible(c)) {
     return none
   }
@@ -34,9 +34,19 @@ pub fn parse_word(written: Str) -> Word? {
   six.of(at => letters[at])
 }
 
-// The form in which texts are compared. Their letters are put in capitals, after each accent is
-// joined to its letter, so that both ways of typing É are the same.
+// The form in which clues and titles are compared. What can't be seen goes first, since it may
+// stand between two spaces, or between a letter and its accent.
 pub fn plain_form(written: Str) -> List<Char> {
+  var seen = ""
+  for c in written.chars {
+    if not unicode.is_default_ignorable(c) { seen.push_char(c) }
+  }
+
+  in_capitals(unicode.words(seen).join(" "))
+}
+
+// Each accent is first joined to its letter, so that both ways of typing É are the same.
+fn in_capitals(written: Str) -> List<Char> {
   unicode.nfc(without_ligatures(written))
     .char_list()
     .map(c => if unicode.is_letter(c) { capital(c) } else { c })

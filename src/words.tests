@@ -54,6 +54,12 @@ test "a letter that can't be seen is refused" {
   expect parse_word("necta{each('\u{115f}', '\u{1160}', '\u{3164}', '\u{ffa0}')}") is none
 }
 
+test "a character that's ignored in a clue is refused in a word" {
+  unseen = each('\u{ad}', '\u{200b}', '\u{34f}', '\u{3164}')
+  expect plain_form("nec{unseen}tar") == plain_form("nectar")
+  expect parse_word("nec{unseen}tar") is none and parse_word("nectar{unseen}") is none
+}
+
 // A spreadsheet on a Mac can save a list this way.
 test "a line may end in a CR alone" {
   expect read_back("nectar Drink\rpollen Dust\r") == ["NECTAR=Drink", "POLLEN=Dust"]
@@ -107,23 +113,27 @@ test "no other character puts several letters in one cell" {
 }
 
 // Clues are the same just when they have the same `sense`.
-table Clue       | typed: Str             | sense: Int {
-  plain          | "flower café"          | 1
-  capitals       | "FLOWER CAFÉ"          | 1
-  ligature       | "\u{fb02}ower café"    | 1
-  loose_accent   | "Flower cafe\u{301}"   | 1
-  spaces         | "flower \t\u{a0}café " | 1
-  no_accent      | "flower cafe"          | 2
-  no_space       | "flowercafé"           | 3
-  question       | "flower café?"         | 4
-  small_question | "flower café\u{fe56}"  | 5
-  sharp_s        | "straße"               | 6
-  large_sharp_s  | "STRAẞE"               | 6
-  double_s       | "strasse"              | 7
-  missing        | ""                     | 8
+table Clue       | typed: Str                               | sense: Int {
+  plain          | "flower café"                            | 1
+  capitals       | "FLOWER CAFÉ"                            | 1
+  ligature       | "\u{fb02}ower café"                      | 1
+  loose_accent   | "Flower cafe\u{301}"                     | 1
+  spaces         | "flower \t\u{a0}café "                   | 1
+  soft_hyphen    | "flow\u{ad}er café"                      | 1
+  unseen_words   | "\u{200b} flower \u{2060} café \u{feff}" | 1
+  parted_accent  | "flower cafe\u{200b}\u{301}"             | 1
+  unseen_space   | "flower\u{200b}café"                     | 3
+  no_accent      | "flower cafe"                            | 2
+  no_space       | "flowercafé"                             | 3
+  question       | "flower café?"                           | 4
+  small_question | "flower café\u{fe56}"                    | 5
+  sharp_s        | "straße"                                 | 6
+  large_sharp_s  | "STRAẞE"                                 | 6
+  double_s       | "strasse"                                | 7
+  missing        | ""                                       | 8
 }
 
-test "two clues are the same whatever their capitals, ligatures, accent keys and spaces" {
+test "two clues are the same whatever their capitals, ligatures, accents, spaces and unseen marks" {
   clues = Clue.all.filter(clue => clue != :missing)
   for first in clues {
     for second in clues {
