@@ -1,8 +1,9 @@
-// The command: reads the editor's list, makes the puzzle, and saves it with its key.
+// The command: reads the editor's list, makes the puzzle, and saves it with its key and answers.
 import cli
 import file_changes
 import io
 import random
+import ./comb { Comb }
 import ./fill
 import ./giveaways { Giveaway }
 import ./grow
@@ -11,10 +12,10 @@ import ./puzzle { Puzzle }
 import ./shape { Shape }
 import ./words
 
-// Makes a honeycomb crossword, and saves it as puzzle.svg and key.svg.
+// Makes a honeycomb crossword, and saves it as puzzle.svg, key.svg and answers.txt.
 data Options {
   list: cli.File,  // a six-letter word and its clue on each line
-  folder: cli.File,  // where to save the two pictures
+  folder: cli.File,  // where to save the three files
   rows: Shape?,  // pick words for a regular comb, such as 3,4,3 (otherwise all are used)
   title: Text = "Words Around the Honeycomb",  // the heading of both pages
   seed: Int = 1,  // another number gives another puzzle
@@ -22,16 +23,17 @@ data Options {
 
 Options is cli.Cli { list as "WORDS", folder as "FOLDER" }
 
-type ListIsOutput {}
+type SavedOver { output: Text, input: Text }
 
 const ordinary_file = file_changes.SaveOptions { mode: 0o666 }
 
 fn run(options: Options) {
-  // The two pictures that go to be saved are one puzzle and its own key, each in its place.
-  claim before save(_, puzzle_svg, key_svg) {
+  // What goes to be saved is one puzzle, its own key and its own answers, each in its place.
+  claim before save(_, puzzle_svg, key_svg, answers_txt) {
     any Puzzle.new(_, _) returned made {
       page.render(made: made, sheet: :puzzle) returned puzzle_svg
         and page.render(made: made, sheet: :key) returned key_svg
+        and answers_txt == record_of(made.comb)
     }
   }
 
@@ -70,9 +72,7 @@ fn run(options: Options) {
   }
 
   (list, folder) = (options.list.path(), options.folder.path())
-  if io.is_same_file(list, "{folder}/puzzle.svg") or io.is_same_file(list, "{folder}/key.svg") {
-    fail ListIsOutput {}
-  }
+  refuse_to_save_over(list, "the list of words", folder)
 
   entries = words.parse_list(io.read_text(list))
   var rng = random.new(options.seed)
@@ -82,8 +82,28 @@ fn run(options: Options) {
   }
 
   made = Puzzle(filled)
-  save(folder, page.render(made, :puzzle, options.title), page.render(made, :key, options.title))
+  save(
+    folder,
+    page.render(made, :puzzle, options.title),
+    page.render(made, :key, options.title),
+    record_of(made.comb),
+  )
   print_report(made, giveaways.find(made.comb, options.title))
+}
+
+fn refuse_to_save_over(input: Path, input_name: Str, folder: Path) {
+  if io.is_same_file(input, "{folder}/puzzle.svg") or io.is_same_file(input, "{folder}/key.svg") {
+    fail SavedOver { output: "a picture", input: input_name }
+  }
+
+  if io.is_same_file(input, "{folder}/answers.txt") {
+    fail SavedOver { output: "answers.txt", input: input_name }
+  }
+}
+
+// A line for each answer, in number order. It can be read back as a list.
+fn record_of(filled: Comb) -> Text {
+  filled.answers.map(answer => "{words.text_of(answer.entry.word)}  {answer.entry.clue}\n").join("")
 }
 
 spec fn report_of(made: Puzzle, found: [Giveaway]) -> [u8] {
@@ -97,15 +117,18 @@ fn print_report(made: Puzzle, found: [Giveaway]) {
   for giveaway in found { Console.print(giveaway.warning()) }
 }
 
-// Both pictures are written in full before anything old is touched. Then the old key goes first and
-// the new one comes last, so that a run that's cut short can't leave a key beside another puzzle.
-fn save(path: Path, puzzle_svg: Str, key_svg: Str) {
+// All three files are written in full before anything old is touched. Then the old key and answers
+// go first and the new ones come last, so that a run that's cut short can't leave either beside
+// another puzzle.
+fn save(path: Path, puzzle_svg: Str, key_svg: Str, answers_txt: Str) {
   folder = io.Folder.open_or_create(path)
   _lock = folder.lock()
-  file_changes.save_many((edit key_batch) => {
-    key_batch.stage(folder, "key.svg", ordinary_file, add => add(key_svg))
+  file_changes.save_many((edit solution_batch) => {
+    solution_batch.stage(folder, "key.svg", ordinary_file, add => add(key_svg))
+    solution_batch.stage(folder, "answers.txt", ordinary_file, add => add(answers_txt))
     file_changes.save_many((edit puzzle_batch) => {
       puzzle_batch.stage(folder, "puzzle.svg", ordinary_file, add => add(puzzle_svg))
+      folder.remove("answers.txt")
       folder.remove("key.svg")
     })
   })
@@ -143,7 +166,7 @@ fn main() -> u8 {
         ),
       )
       fill.FillError(error) => report(1, [explain(error)])
-      ListIsOutput(_) => report(2, ["a picture would be saved over the list of words"])
+      SavedOver(clash) => report(2, ["{clash.output} would be saved over {clash.input}"])
       io.Error(error) => report(2, ["{error}"])
     }
   }

@@ -3,6 +3,7 @@ import file_details
 import sim
 import system { FakeDisk }
 import server/scenarios { CommandResult, check_concurrent, read_file, run_command, write_file }
+import ./printout
 import ./proofread
 import ./samples { bank_list, hive_list }
 
@@ -16,10 +17,15 @@ fn refusal(exit_code: u8, message: Str) -> CommandResult {
   CommandResult { exit_code, stderr: "honeycomb: {message}\n" }
 }
 
-fn saved(name: Str) -> Text { read_file(name) else panic("the picture was saved") }
+fn saved(name: Str) -> Text { read_file(name) else panic("the file was saved") }
 
+// Also expects answers.txt to have the answers that a reader finds, with their clues, by number.
 fn solve_saved(list: Str) -> List<Text> {
-  proofread.solve(list, saved("out/puzzle.svg"), saved("out/key.svg"))
+  answers = proofread.solve(list, saved("out/puzzle.svg"), saved("out/key.svg"))
+  clues = printout.read(saved("out/puzzle.svg")).clues()
+  expect saved("out/answers.txt")
+    == List.filled_by(answers.size, at => "{answers[at]}  {clues[at].text()}\n").join("")
+  answers
 }
 
 test "two words make a puzzle" with scenarios {
@@ -29,6 +35,14 @@ test "two words make a puzzle" with scenarios {
     expect solve_saved(pair_list).sorted() == ["NECTAR", "POLLEN"]
     expect saved("out/puzzle.svg").contains(">May</text>")
     expect saved("out/key.svg").contains(">May</text>")
+  })
+}
+
+test "answers.txt has each word in capitals, two spaces, and its clue as it's printed"
+    with scenarios {
+  with_list("# May\ne\u{301}toile \t A  <star> & so\u{ad}on \n", () => {
+    expect run_command("list out").exit_code == 0
+    expect saved("out/answers.txt") == "ÉTOILE  A <star> & so\u{ad}on\n"
   })
 }
 
@@ -75,24 +89,34 @@ test "the seed picks the puzzle, and mending a clue doesn't change it" with scen
   })
 }
 
-test "two runs at once leave a puzzle with its own key" with scenarios {
-  with_list("nectar Drink", () => check_concurrent("list out --seed 1", "list out --seed 2"))
+test "two runs at once leave a puzzle with its own key and answers" with scenarios {
+  with_list(pair_list, () => {
+    write_file("other", "meadow Field")
+    check_concurrent("list out --seed 1", each("list out --seed 2", "other out"))
+  })
+}
+
+table Output | file: Str {
+  puzzle     | "puzzle.svg"
+  key        | "key.svg"
+  answers    | "answers.txt"
 }
 
 fn disk_with_old_puzzle() -> FakeDisk {
   var disk = FakeDisk.new()
-  for name in ["out/puzzle.svg", "out/key.svg"] { disk.files[name] = copy "old".bytes }
+  for output in Output.all { disk.files["out/{output.file}"] = copy "old".bytes }
   disk
 }
 
-test "whatever fails, a key is never left beside another puzzle"
+test "whatever fails, a key or answers.txt is never left beside another puzzle"
     with Fs, Disk, FileInfo, FileControl = disk_with_old_puzzle() {
   always(
-    () => not Fs.files.has("out/key.svg")
-      or Fs.files.get("out/key.svg") == Fs.files.get("out/puzzle.svg"),
+    () => ["out/key.svg", "out/answers.txt"].all(name => {
+      not Fs.files.has(name) or Fs.files.get(name) == Fs.files.get("out/puzzle.svg")
+    }),
     () => {
       simulate(() => sim.with_crashes(() => {
-        save("out", "new", "new") catch _ {}
+        save("out", "new", "new", "new") catch _ {}
       }))
 
       Disk.restart(Sim.below(9))
@@ -100,14 +124,14 @@ test "whatever fails, a key is never left beside another puzzle"
   )
 }
 
-test "a full disk leaves the old puzzle with its key"
+test "a full disk leaves the old puzzle with its key and answers"
     with Fs, Disk, FileInfo, FileControl = disk_with_old_puzzle() {
   Fs.free_bytes = 0
-  expect save("out", "new puzzle", "new key") fails io.Error { reason: :full, .. }
+  expect save("out", "new puzzle", "new key", "new answers") fails io.Error { reason: :full, .. }
   expect Fs.files == disk_with_old_puzzle().files
 }
 
-type Room = Int where 0 <= it <= 20
+type Room = Int where 0 <= it <= 31
 type Obstacle = nothing | read_only | folder | link_to_other
 
 fn obstruct(name: Str, other: Path, obstacle: Obstacle) {
@@ -120,34 +144,33 @@ fn obstruct(name: Str, other: Path, obstacle: Obstacle) {
   }
 }
 
-test "whatever is in the way, a save replaces both pictures or changes nothing" (
+test "whatever is in the way, a save replaces all three files or changes nothing" (
   room: Room,
   obstacle: Obstacle,
-  is_at_key: Bool,
+  blocked: Output,
 ) with Fs, Disk, FileInfo, FileControl = disk_with_old_puzzle() {
-  if is_at_key {
-    obstruct("key.svg", other: "puzzle.svg", obstacle)
-  } else {
-    obstruct("puzzle.svg", other: "key.svg", obstacle)
-  }
-
+  obstruct(blocked.file, other: if blocked is :puzzle { "key.svg" } else { "puzzle.svg" }, obstacle)
   Fs.free_bytes = room
   before = copy Fs.files
-  save("out", "new puzzle", "new key") catch _ {
+  save("out", "new puzzle", "new key", "new answers") catch _ {
     expect Fs.files == before
-    expect obstacle is not :nothing or room < "new puzzle".size + "new key".size
+    expect obstacle is not :nothing
+      or room < "new puzzle".size + "new key".size + "new answers".size
     return
   }
 
-  expect io.list_names("out") == ["key.svg", "puzzle.svg"]
-  expect io.read_text("out/puzzle.svg") == "new puzzle" and io.read_text("out/key.svg") == "new key"
+  expect io.list_names("out") == ["answers.txt", "key.svg", "puzzle.svg"]
+  for output in Output.all {
+    expect io.read_text("out/{output.file}") == "new {output.name}"
+  }
 }
 
-test "a key that was made private stays private"
+test "a file that was made private stays private"
     with Fs, Disk, FileInfo, FileControl = disk_with_old_puzzle() {
-  file_details.chmod("out/key.svg", 0o600)
-  save("out", "new", "new")
-  expect file_details.metadata("out/key.svg", follow: true)?.mode == 0o600
+  name = each(Output.all).file
+  file_details.chmod("out/{name}", 0o600)
+  save("out", "new", "new", "new")
+  expect file_details.metadata("out/{name}", follow: true)?.mode == 0o600
 }
 
 test "a bad list is refused" with scenarios {
@@ -331,11 +354,13 @@ test "a word that fits nowhere is named" with scenarios {
 }
 
 test "the list is never saved over" with scenarios {
-  name = each("out/puzzle.svg", "out/key.svg")
+  output = each(Output.all)
+  name = "out/{output.file}"
+  culprit = if output is :answers { "answers.txt" } else { "a picture" }
   with_list("", () => {
     write_file(name, pair_list)
     expect run_command("{name} out")
-      == refusal(2, "a picture would be saved over the list of words")
+      == refusal(2, "{culprit} would be saved over the list of words")
     expect saved(name) == pair_list
   })
 }

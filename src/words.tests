@@ -112,6 +112,16 @@ test "no other character puts several letters in one cell" {
   }
 }
 
+// Otherwise a word in answers.txt might not match the list that it came from.
+test "a word in capitals reads back as the same word" {
+  for code in 0..0x110000 {
+    c = Char.of(u32(code)) else continue
+    if not unicode.is_letter(c) { continue }
+    word = parse_word("ab{c}def") else continue
+    expect parse_word(text_of(word)) == word
+  }
+}
+
 // Clues are the same just when they have the same `sense`.
 table Clue       | typed: Str                               | sense: Int {
   plain          | "flower café"                            | 1
