@@ -9,21 +9,24 @@ import ./giveaways { Giveaway }
 import ./grow
 import ./page
 import ./puzzle { Puzzle }
+import ./selection
 import ./shape { Shape }
-import ./words
+import ./words { Word }
 
 // Makes a honeycomb crossword, and saves it as puzzle.svg, key.svg and answers.txt.
 data Options {
   list: cli.File,  // a six-letter word and its clue on each line
   folder: cli.File,  // where to save the three files
   rows: Shape?,  // pick words for a regular comb, such as 3,4,3 (otherwise all are used)
+  avoid: List<cli.File>,  // keep out the first word of each line, as in an earlier answers.txt
   title: Text = "Words Around the Honeycomb",  // the heading of both pages
   seed: Int = 1,  // another number gives another puzzle
 }
 
-Options is cli.Cli { list as "WORDS", folder as "FOLDER" }
+Options is cli.Cli { list as "WORDS", folder as "FOLDER", avoid as "--avoid FILE" }
 
 type SavedOver { output: Text, input: Text }
+type BadWordsToAvoid { messages: List<Text> }
 
 const ordinary_file = file_changes.SaveOptions { mode: 0o666 }
 
@@ -37,13 +40,18 @@ fn run(options: Options) {
     }
   }
 
-  // The puzzle has only entries of the list, and without `--rows` it has them all.
+  // The puzzle has only entries of the list that aren't kept out, and without `--rows` it has them
+  // all.
   claim before page.render(made, _, _) {
-    any words.parse_list(_) returned entries {
-      (every answer in made.comb.answers { entries.has(answer.entry) })
-        and (options.rows is not none or every entry in entries {
-          any answer in made.comb.answers { answer.entry == entry }
+    any words.parse_list(_) returned listed {
+      any read_avoided(_) returned avoided {
+        (every answer in made.comb.answers {
+          listed.has(answer.entry) and not avoided.has(answer.entry.word)
         })
+          and (options.rows is not none or every entry in listed {
+            avoided.has(entry.word) or any answer in made.comb.answers { answer.entry == entry }
+          })
+      }
     }
   }
 
@@ -73,8 +81,12 @@ fn run(options: Options) {
 
   (list, folder) = (options.list.path(), options.folder.path())
   refuse_to_save_over(list, "the list of words", folder)
+  for file in options.avoid {
+    refuse_to_save_over(file.path(), "the words to avoid in {file.text()}", folder)
+  }
 
-  entries = words.parse_list(io.read_text(list))
+  listed = words.parse_list(io.read_text(list))
+  entries = selection.available(listed, read_avoided(options.avoid))
   var rng = random.new(options.seed)
   filled = match options.rows {
     some(outline) => fill.fill_comb(entries, outline, edit rng)
@@ -99,6 +111,18 @@ fn refuse_to_save_over(input: Path, input_name: Str, folder: Path) {
   if io.is_same_file(input, "{folder}/answers.txt") {
     fail SavedOver { output: "answers.txt", input: input_name }
   }
+}
+
+fn read_avoided(files: [cli.File]) -> Set<Word> {
+  var avoided = Set<Word>(), messages = List<Text>()
+  for file in files {
+    found = words.parse_first_words(io.read_text(file.path()))
+    avoided.add_all(found.words)
+    for line in found.bad_lines { messages.push("{file.text()}: {line.message()}") }
+  }
+
+  if not messages.is_empty() { fail BadWordsToAvoid { messages } }
+  avoided
 }
 
 // A line for each answer, in number order. It can be read back as a list.
@@ -140,9 +164,11 @@ fn summary(made: Puzzle) -> Text {
   "{answers}, {starters}"
 }
 
-fn explain(error: fill.FillError) -> Text {
+// `list_note` follows the number of words in the list.
+fn explain(error: fill.FillError, list_note: Str = "") -> Text {
   match error {
-    :too_few_words(needed, found) => "those rows take {needed} words, and the list has {found}"
+    :too_few_words(needed, found) =>
+      "those rows take {needed} words, and the list has {found}{list_note}"
     :impossible => "these words can't fill those rows; add words, or ask for a smaller comb"
     :gave_up => "gave up on filling those rows; add words, or try a smaller comb or another seed"
   }
@@ -155,17 +181,21 @@ fn report(exit_code: u8, messages: [Text]) -> u8 {
 
 fn main() -> u8 {
   options = cli.read<Options>("honeycomb") catch e { return cli.report(e) }
+  list_note = if options.avoid.is_empty() { "" } else { " after --avoid" }
   run(options) catch e {
     return match e {
       words.ListError(:empty) => report(1, ["the list has no words"])
       words.ListError(:bad_lines(lines)) => report(1, lines.map(line => line.message()))
+      BadWordsToAvoid(bad) => report(1, bad.messages)
+      selection.SelectionError(:all_avoided) =>
+        report(1, ["no word is left: every word of the list is avoided"])
       grow.LeftOver(left) => report(
         1,
         left.words.map(
           word => "found no place where {words.text_of(word)} shares a letter with the comb"
         ),
       )
-      fill.FillError(error) => report(1, [explain(error)])
+      fill.FillError(error) => report(1, [explain(error, list_note)])
       SavedOver(clash) => report(2, ["{clash.output} would be saved over {clash.input}"])
       io.Error(error) => report(2, ["{error}"])
     }

@@ -364,3 +364,93 @@ test "the list is never saved over" with scenarios {
     expect saved(name) == pair_list
   })
 }
+
+const small_bank = "# Bank\nnectar  Sweet nectar\npollen  Gold pollen\n\nmeadow  Green meadow\n"
+
+test "--avoid keeps out the words of several files" with scenarios {
+  with_list(small_bank, () => {
+    write_file("old", "# Last year\nNectar\nnectar  Again\nwalrus\n")
+    write_file("may/answers.txt", "POLLEN  Gold pollen\n")
+    write_file("empty", "")
+    expect run_command("list out --avoid old --avoid empty --avoid may/answers.txt")
+      == CommandResult {
+        stdout: "1 answer, 2 starter letters\nwarning: the clue on line 5 gives away MEADOW\n",
+      }
+  })
+}
+
+test "avoiding words is the same as commenting out their lines" with scenarios {
+  set_time_limit(120s)
+  (options, size) = each(("", 6), ("--rows 2,3,2", 60))
+  lines = bank_list.lines()[1..=size]
+  with_list(lines.join("\n"), () => {
+    is_avoided = List.filled_by(size, at => at % 3 == 0)
+    write_file(
+      "old",
+      List.filled_by(size, at => if is_avoided[at] { "{lines[at]}\n" } else { "" }).join(""),
+    )
+    write_file(
+      "edited",
+      List
+        .filled_by(size, at => if is_avoided[at] { "#{lines[at]}\n" } else { "{lines[at]}\n" })
+        .join(""),
+    )
+    ran = run_command("list a --avoid old {options}")
+    expect ran.exit_code == 0 and ran == run_command("edited b {options}")
+    for output in Output.all { expect saved("a/{output.file}") == saved("b/{output.file}") }
+  })
+}
+
+test "an avoided word's line is still checked" with scenarios {
+  with_list("summer  Time of year\nautumn  Time of year\nnectar\n", () => {
+    write_file("old", "autumn\nnectar\n")
+    expect run_command("list out --avoid old") == refusal(
+      1,
+      "line 2: AUTUMN has the same clue as line 1\nhoneycomb: line 3: NECTAR has no clue",
+    )
+  })
+}
+
+test "each bad word to avoid is named with its file and line" with scenarios {
+  with_list(small_bank, () => {
+    write_file("a", "# Old\nbee nectar\n")
+    write_file("b", "nectar\n\nbeehive\n")
+    expect run_command("list out --avoid a --avoid b") == CommandResult {
+      exit_code: 1,
+      stderr: "honeycomb: a: line 2: \"bee\" isn't a word of six letters\n"
+        + "honeycomb: b: line 3: \"beehive\" isn't a word of six letters\n",
+    }
+
+    expect run_command("list out --avoid x") == refusal(2, "\"x\": no such file or folder")
+    expect read_file("out/answers.txt") is none
+  })
+}
+
+test "a run that avoids every word is refused" with scenarios {
+  with_list(small_bank, () => {
+    expect run_command("list out --avoid list {each(Rows.all).option}")
+      == refusal(1, "no word is left: every word of the list is avoided")
+  })
+}
+
+test "avoided words don't count toward the rows" with scenarios {
+  with_list(small_bank, () => {
+    write_file("old", "nectar")
+    expect run_command("list out --avoid old --rows 3")
+      == refusal(1, "those rows take 3 words, and the list has 2 after --avoid")
+  })
+}
+
+test "a file of words to avoid is never saved over" with scenarios {
+  with_list(small_bank, () => {
+    write_file("old", "")
+    write_file("june/answers.txt", "MEADOW  Green meadow\n")
+    expect run_command("list june --avoid old --avoid ./june/answers.txt")
+      == refusal(2, "answers.txt would be saved over the words to avoid in ./june/answers.txt")
+    expect saved("june/answers.txt") == "MEADOW  Green meadow\n"
+
+    write_file("june/key.svg", "")
+    expect run_command("list june --avoid june/key.svg")
+      == refusal(2, "a picture would be saved over the words to avoid in june/key.svg")
+  })
+}

@@ -1,4 +1,5 @@
-// Reads the editor's list, which has a word and its clue on each line.
+// Reads the editor's list, which has a word and its clue on each line, and files of words to
+// avoid.
 import unicode
 import ./six
 
@@ -75,12 +76,27 @@ fn capital(letter: Char) -> Char {
 
 fn is_invisible(c: Char) -> Bool { c.is_space() or unicode.is_default_ignorable(c) }
 
+fn first_word(line: Str) -> Word {
+  written = unicode.words(line)[0]
+  parse_word(written) else fail Mistake.not_six_letters(written)
+}
+
 fn parse_entry(line: Str, number: Int) -> Entry {
-  parts = unicode.words(line)
-  word = parse_word(parts[0]) else fail Mistake.not_six_letters(parts[0])
-  clue = parts[1..].join(" ")
+  word = first_word(line)
+  clue = unicode.words(line)[1..].join(" ")
   if clue.chars.all(is_invisible) { fail Mistake.no_clue(word) }
   Entry { word, clue, line: number }
+}
+
+// The lines that aren't blank or comments, each with its number.
+fn lines_with_words(text: Str) -> List<(Int, Text)> {
+  var found = List<(Int, Text)>()
+  for index, raw_line in lines_of(text.trim_prefix("\u{feff}")) {
+    line = unicode.trim(raw_line)
+    if not line.is_empty() and not line.starts_with("#") { found.push((index + 1, line)) }
+  }
+
+  found
 }
 
 // `Str.lines` knows only LF and CR LF. Any other break would pass for a space, and the next word
@@ -104,13 +120,9 @@ pub fn parse_list(text: Str) -> List<Entry> {
 
   var entries = List<Entry>(), bad_lines = List<BadLine>()
   var line_of_word = Map<Word, Int>(), line_of_clue = Map<List<Char>, Int>()
-  for index, raw_line in lines_of(text.trim_prefix("\u{feff}")) {
+  for (number, line) in lines_with_words(text) {
     invariant every entry in entries { line_of_clue.has(plain_form(entry.clue)) }
 
-    line = unicode.trim(raw_line)
-    if line.is_empty() or line.starts_with("#") { continue }
-
-    number = index + 1
     entry = parse_entry(line, number) catch mistake {
       bad_lines.push(BadLine { number, mistake })
       continue
@@ -135,6 +147,23 @@ pub fn parse_list(text: Str) -> List<Entry> {
   if not bad_lines.is_empty() { fail ListError.bad_lines(bad_lines) }
   if entries.is_empty() { fail ListError.empty }
   entries
+}
+
+pub data FirstWords { words: Set<Word>, bad_lines: List<BadLine> }
+
+// Reads a text like a list, but only each line's first word counts.
+pub fn parse_first_words(text: Str) -> FirstWords {
+  var found = FirstWords { words: Set(), bad_lines: [] }
+  for (number, line) in lines_with_words(text) {
+    word = first_word(line) catch mistake {
+      found.bad_lines.push(BadLine { number, mistake })
+      continue
+    }
+
+    found.words.add(word)
+  }
+
+  found
 }
 
 pub fn BadLine.message(self) -> Text {

@@ -184,3 +184,9 @@ test "no clue in the examples spells out a word of its list" {
   clues = entries.map(entry => entry.clue.upper_ascii()).join("\n")
   expect entries.map(entry => text_of(entry.word)).filter(word => clues.contains(word)) == []
 }
+
+test "only the first word of each line is avoided" {
+  found =
+    parse_first_words("\u{feff}# pollen\r\n\n Nectar\rnectar  meadow\u{2028}\u{fb02}ower\tBloom")
+  expect found.words.keys().map(text_of) == ["NECTAR", "FLOWER"] and found.bad_lines.is_empty()
+}
