@@ -7,11 +7,17 @@ import ./words { Entry, Word }
 // One way to enter one word. `entry` is its position in the editor's list.
 pub data Move { entry: Size, placement: Placement, ring: Ring }
 
+fn Move.fits(self, letters: [(Side, Char)]) -> Bool {
+  letters.all(((side, letter)) => @ring[side] == letter)
+}
+
+const moves_per_word = ring.placements().size
+
 pub type Board {
   pub readonly entries: List<Entry>,
   pub readonly placed: Map<Site, Move>,
   is_used: List<Bool>,
-  moves: List<Move>,
+  moves: List<Move>,  // in the order of their words
   moves_with: Map<(Side, Char), List<Move>>,
 }
 
@@ -53,10 +59,16 @@ pub fn Board.moves_at(self, site: Site) -> List<Move> {
   letters = @letters_around(site)
   first = letters.first() else return @moves.filter(move => not @is_used[move.entry])
   candidates = @moves_with.get(first) else return []
-  candidates.filter(move => {
-    not @is_used[move.entry] and letters.all(((side, letter)) => move.ring[side] == letter)
-  })
+  candidates.filter(move => not @is_used[move.entry] and move.fits(letters))
 }
+
+// Every way to put one word around a site.
+pub fn Board.moves_of(self, entry: Size, site: Site) -> List<Move> {
+  letters = @letters_around(site)
+  @moves[moves_per_word * entry..][..moves_per_word].filter(move => move.fits(letters))
+}
+
+pub fn Board.has_placed(self, entry: Size) -> Bool { @is_used[entry] }
 
 pub fn Board.place(edit self, site: Site, move: Move) {
   @placed[site] = move

@@ -4,7 +4,7 @@ import ./board { Board, Move }
 import ./comb { Comb }
 import ./grid { Site }
 import ./shape { Shape }
-import ./words { Entry }
+import ./words { Entry, Word }
 
 pub type FillError =
   | too_few_words(needed: Int, found: Int)
@@ -14,8 +14,13 @@ pub type FillError =
 // The dead ends to put up with, times the number of words, since each costs more in a longer list.
 const usual_effort = 100_000_000
 
-// A site, and the moves there that are still to be tried.
-data Choice { site: Site, moves: List<Move> }
+data Step { site: Site, move: Move }
+
+// A step that was taken at this site, and those that are still to be tried in its place.
+data Choice { site: Site, untried: List<Step> }
+
+// An empty site, and the moves that fit there.
+data Opening { site: Site, moves: List<Move> }
 
 type Outcome = filled | exhausted | out_of_patience
 
@@ -24,7 +29,10 @@ pub fn fill_comb(
   outline: Shape,
   edit rng: Rng,
   effort: Int = usual_effort,
+  theme: Set<Word> = Set(),
 ) -> Comb {
+  require theme.size <= outline.size()
+
   // Each answer is a word of the list, with its own clue.
   claim if succeeds {
     every answer in result.answers { entries.has(answer.entry) }
@@ -34,9 +42,10 @@ pub fn fill_comb(
 
   // A bad early choice can take very long to back out of, so the search starts over now and then.
   sites = outline.sites()
+  themed = words.positions_of(theme, entries)
   var current = Board(entries), patience = 100
   loop {
-    match search(edit current, sites, patience, edit rng) {
+    match search(edit current, sites, themed, patience, edit rng) {
       :filled => return current.to_comb()
       :exhausted => fail FillError.impossible
       :out_of_patience if patience * 2 > effort / entries.size => fail FillError.gave_up
@@ -45,37 +54,76 @@ pub fn fill_comb(
   }
 }
 
-// `patience` is the number of dead ends to allow.
-fn search(edit current: Board, sites: [Site], patience: Int, edit rng: Rng) -> Outcome {
+// `themed` has the theme words' positions in the list, and `patience` is the number of dead ends to
+// allow.
+fn search(
+  edit current: Board,
+  sites: [Site],
+  themed: [Size],
+  patience: Int,
+  edit rng: Rng,
+) -> Outcome {
   current.reset_to(Map())
   var trail = List<Choice>(), dead_ends = 0
   while current.placed.size < sites.size {
-    var choice = hardest_choice(current, sites)
-    rng.shuffle(edit choice.moves)
-    while choice.moves.is_empty() {
-      choice = trail.pop() else return :exhausted
-      current.remove(choice.site)
+    var steps = hardest_choice(current, sites, themed)
+    rng.shuffle(edit steps)
+    while steps.is_empty() {
+      Choice { site, untried } = trail.pop() else return :exhausted
+      current.remove(site)
+      steps = untried
       dead_ends += 1
     }
 
     if dead_ends > patience { return :out_of_patience }
-    current.place(choice.site, choice.moves.pop() else panic("the choice has a move"))
-    trail.push(choice)
+    step = steps.pop() else panic("the choice has a step")
+    current.place(step.site, step.move)
+    trail.push(Choice { site: step.site, untried: steps })
   }
 
   :filled
 }
 
-// The site beside the words so far that has the fewest moves. The first word goes in the middle.
-fn hardest_choice(current: Board, sites: [Site]) -> Choice {
+// Every site needs a word, and every theme word needs a site. This lists the ways to meet whichever
+// need has the fewest, so a search that has tried them all has missed no comb.
+fn hardest_choice(current: Board, sites: [Site], themed: [Size]) -> List<Step> {
+  openings = openings_in(current, sites)
+  tightest = openings.min_by(opening => opening.moves.size) else panic("a shape is one piece")
+  waiting = themed.filter(entry => not current.has_placed(entry))
+  if not waiting.is_empty() {
+    steps = steps_for(hardest_word(waiting, openings), current, sites)
+    has_spare_site = current.placed.size + waiting.size < sites.size
+    if steps.size <= tightest.moves.size or not has_spare_site { return steps }
+  }
+
+  tightest.moves.map(move => Step { site: tightest.site, move })
+}
+
+// The sites beside the words so far, or the middle one if there are none.
+fn openings_in(current: Board, sites: [Site]) -> List<Opening> {
   open: List<Site> = if current.placed.is_empty() {
     [sites[sites.size / 2]]
   } else {
     sites.filter(site => not current.placed.has(site) and current.neighbor_count(site) > 0)
   }
 
-  open
-      .map(site => Choice { site, moves: current.moves_at(site) })
-      .min_by(choice => choice.moves.size)
-    else panic("a shape is one piece")
+  open.map(site => Opening { site, moves: current.moves_at(site) })
+}
+
+// Only the openings tell the words apart, since any word fits a site that has no neighbor yet.
+fn hardest_word(waiting: [Size], openings: [Opening]) -> Size {
+  var counts = Map.of(waiting, entry => (entry, 0))
+  for opening in openings {
+    for move in opening.moves {
+      if edit counts.get(move.entry) is some(count) { count += 1 }
+    }
+  }
+
+  waiting.min_by(entry => counts[entry]) else panic("a word is waiting")
+}
+
+fn steps_for(entry: Size, current: Board, sites: [Site]) -> List<Step> {
+  sites
+    .filter(site => not current.placed.has(site))
+    .flat_map(site => current.moves_of(entry, site).map(move => Step { site, move }))
 }

@@ -1,8 +1,17 @@
+import ./model { Circle }
 import ./samples { bank_list, entry, is_one_piece }
 
-fn filled(entries: [Entry], rows: Str, seed: Int = 1, effort: Int = usual_effort) -> Comb {
+fn shape_of(rows: Str) -> Shape { Shape.read(rows) else panic("the test's shape is valid") }
+
+fn filled(
+  entries: [Entry],
+  rows: Str,
+  seed: Int = 1,
+  effort: Int = usual_effort,
+  theme: [Entry] = [],
+) -> Comb {
   var rng = random.new(seed)
-  fill_comb(entries, Shape.read(rows) else panic("the test's shape is valid"), edit rng, effort)
+  fill_comb(entries, shape_of(rows), edit rng, effort, Set.of(theme.map(entry => entry.word)))
 }
 
 type Length = Int where 1 <= it <= 4
@@ -34,4 +43,58 @@ test "a search that fails says whether it tried everything" {
   expect filled(hive, "10,10") fails :too_few_words(20, 19)
   expect filled(hive[..7], "2,3,2") fails :impossible
   expect filled(hive[..7], "2,3,2", effort: 1) fails :gave_up
+}
+
+// Tries every word at every site.
+fn can_fill(sites: [Site], unused: [Entry], theme: [Entry], circles: [Circle]) -> Bool {
+  if model.ways_to_enter(circles, Map()).is_empty() { return false }
+  site = sites.first() else return theme.all(entry => not unused.has(entry))
+  unused.any(entry => {
+    circle = Circle {
+      word: entry.word.map(letter => letter),
+      cells: site.cells().map(cell => (cell.x, cell.y)),
+    }
+
+    can_fill(sites[1..], unused.filter(other => other != entry), theme, circles + [circle])
+  })
+}
+
+table SmallShape | rows: Str {
+  one            | "1"
+  pair           | "2"
+  line           | "3"
+  triangle       | "2,1"
+  diamond        | "2,2"
+}
+
+test "rows are filled with every theme word, or else no comb has them all" (
+  seed: u32,
+  small: SmallShape,
+) {
+  set_time_limit(120s)
+  var rng = random.new(seed)
+  sites = shape_of(small.rows).sites()
+  entries = rng.sample(words.parse_list(bank_list), sites.size + 1)
+  theme = rng.sample(entries, rng.between(1, sites.size))
+  made = filled(entries, small.rows, seed, theme: theme) catch error {
+    expect error is :impossible and not can_fill(sites, entries, theme, [])
+    return
+  }
+
+  expect made.answers.map(answer => answer.site) == sites
+  expect theme.all(entry => made.answers.any(answer => answer.entry == entry))
+}
+
+test "three theme words from the bank usually fill a hexagon, even with little effort" {
+  set_time_limit(120s)
+  var rng = random.new(1), successes = 0
+  bank = words.parse_list(bank_list)
+  for seed in 0..12 {
+    theme = rng.sample(bank, 3)
+    made = filled(bank, "3,4,5,4,3", seed, usual_effort / 20, theme) catch :gave_up { continue }
+    expect theme.all(entry => made.answers.any(answer => answer.entry == entry))
+    successes += 1
+  }
+
+  expect successes >= 9
 }

@@ -11,6 +11,7 @@ import ./page
 import ./puzzle { Puzzle }
 import ./selection
 import ./shape { Shape }
+import ./theme { Theme }
 import ./words { Word }
 
 // Makes a honeycomb crossword, and saves it as puzzle.svg, key.svg and answers.txt.
@@ -18,17 +19,33 @@ data Options {
   list: cli.File,  // a six-letter word and its clue on each line
   folder: cli.File,  // where to save the three files
   rows: Shape?,  // pick words for a regular comb, such as 3,4,3 (otherwise all are used)
+  themes: List<Theme>,  // words that must be in the comb, even if they're avoided
   avoid: List<cli.File>,  // keep out the first word of each line, as in an earlier answers.txt
   title: Text = "Words Around the Honeycomb",  // the heading of both pages
   seed: Int = 1,  // another number gives another puzzle
 }
 
-Options is cli.Cli { list as "WORDS", folder as "FOLDER", avoid as "--avoid FILE" }
+Options is cli.Cli {
+  list as "WORDS", folder as "FOLDER", themes as "--theme WORD,WORD", avoid as "--avoid FILE"
+}
+
+fn Options.theme_words(self) -> Set<Word> { Set.of(@themes.flat_map(given => given.words)) }
+
+// The number of answers, if one was asked for.
+fn Options.room(self) -> Int? { @rows?.size() }
 
 type SavedOver { output: Text, input: Text }
 type BadWordsToAvoid { messages: List<Text> }
 
 const ordinary_file = file_changes.SaveOptions { mode: 0o666 }
+
+spec fn is_theme_word(word: Word, options: Options) -> Bool {
+  any given in options.themes { given.words.has(word) }
+}
+
+spec fn is_kept_out(word: Word, avoided: Set<Word>, options: Options) -> Bool {
+  avoided.has(word) and not is_theme_word(word, options)
+}
 
 fn run(options: Options) {
   // What goes to be saved is one puzzle, its own key and its own answers, each in its place.
@@ -46,10 +63,11 @@ fn run(options: Options) {
     any words.parse_list(_) returned listed {
       any read_avoided(_) returned avoided {
         (every answer in made.comb.answers {
-          listed.has(answer.entry) and not avoided.has(answer.entry.word)
+          listed.has(answer.entry) and not is_kept_out(answer.entry.word, avoided, options)
         })
           and (options.rows is not none or every entry in listed {
-            avoided.has(entry.word) or any answer in made.comb.answers { answer.entry == entry }
+            is_kept_out(entry.word, avoided, options)
+              or any answer in made.comb.answers { answer.entry == entry }
           })
       }
     }
@@ -86,10 +104,11 @@ fn run(options: Options) {
   }
 
   listed = words.parse_list(io.read_text(list))
-  entries = selection.available(listed, read_avoided(options.avoid))
+  theme_words = options.theme_words()
+  entries = selection.available(listed, read_avoided(options.avoid), theme_words, options.room())
   var rng = random.new(options.seed)
   filled = match options.rows {
-    some(outline) => fill.fill_comb(entries, outline, edit rng)
+    some(outline) => fill.fill_comb(entries, outline, edit rng, theme: theme_words)
     none => grow.grow_comb(entries, edit rng)
   }
 
@@ -187,8 +206,7 @@ fn main() -> u8 {
       words.ListError(:empty) => report(1, ["the list has no words"])
       words.ListError(:bad_lines(lines)) => report(1, lines.map(line => line.message()))
       BadWordsToAvoid(bad) => report(1, bad.messages)
-      selection.SelectionError(:all_avoided) =>
-        report(1, ["no word is left: every word of the list is avoided"])
+      selection.SelectionError(error) => report(1, error.messages())
       grow.LeftOver(left) => report(
         1,
         left.words.map(

@@ -454,3 +454,69 @@ test "a file of words to avoid is never saved over" with scenarios {
       == refusal(2, "a picture would be saved over the words to avoid in june/key.svg")
   })
 }
+
+test "a theme word is in the comb, however it's typed" with scenarios {
+  theme = each("Pollen,POLLEN", "'pollen, pollen'", "pollen --theme Pollen")
+  expect_printed(small_bank, "--rows 1 --seed {each(1..=3)} --theme {theme}", [
+    "1 answer, 2 starter letters",
+    "warning: the clue on line 3 gives away POLLEN",
+  ])
+}
+
+test "the order of the theme words makes no difference" with scenarios {
+  with_list(bank_list, () => {
+    options = "--rows 2,3,2"
+    expect run_command("list out {options} --theme apiary,\u{fb02}ower").exit_code == 0
+    expect Set.of(solve_saved(bank_list)).has_all(Set.of(["APIARY", "FLOWER"]))
+
+    _ = run_command(
+      "list b {options} {each("--theme flower,apiary,flower", "--theme flower --theme apiary")}"
+    )
+    expect saved("b/key.svg") == saved("out/key.svg")
+  })
+}
+
+test "a theme word is used even if it's avoided" with scenarios {
+  with_list(
+    "pollen  It goes with nectar\nnectar  Sweet nec\u{ad}tar, which goes with pollen\n",
+    () => {
+      write_file("old", "POLLEN  Gold dust\nNECTAR  Sweet drink\n")
+      expect run_command("list out --avoid old --theme nectar") == CommandResult {
+        stdout: "1 answer, 2 starter letters\nwarning: the clue on line 2 gives away NECTAR\n",
+      }
+    },
+  )
+}
+
+test "a theme word that isn't six letters is a bad option" with scenarios {
+  with_list(small_bank, () => {
+    ran = run_command(
+      "list out --theme={each("bee", "nectar,", "", "nectar,beehive", "nec\u{ad}tar")}"
+    )
+    expect ran.exit_code == 2
+      and ran.stderr.contains("--theme")
+      and ran.stderr.contains("six letters")
+  })
+}
+
+test "each theme word that isn't in the list is named, before any lack of room" with scenarios {
+  with_list(small_bank, () => {
+    expect run_command("list out --rows 1 --theme nectar,apiary,pollen")
+      == refusal(1, "theme word APIARY isn't in the list")
+    expect run_command("list out --avoid list --theme waggle,apiary,Waggle") == refusal(
+      1,
+      "theme word APIARY isn't in the list\nhoneycomb: theme word WAGGLE isn't in the list",
+    )
+    expect run_command("list out --rows 2 --theme nectar,meadow,pollen,Nectar")
+      == refusal(1, "there are 3 theme words, and room for 2")
+  })
+}
+
+const sticky_list = "pollen  Gold dust\nflower  Bloom\nmeadow  Field\nsticky  Like honey\n"
+
+test "rows are refused if a theme word can't be in them" with scenarios {
+  with_list(sticky_list, () => {
+    expect run_command("list out --rows 2 --theme sticky")
+      == refusal(1, "these words can't fill those rows; add words, or ask for a smaller comb")
+  })
+}
