@@ -31,9 +31,9 @@ None.
 - Only the comb's answers are looked for, and only in its clues, an answer's own included, and in the title, even the default one.
 - The title's warnings come first, and then the clues', by their line in the list, where blank lines and comments count. Within one text, each answer is named once, in the order of first appearance. A run that fails to make or save its puzzle prints no warning.
 - A file for `--avoid` is read like a list, but only each line's first word counts. Every word in those files that isn't six letters is named with its file and line, once the list itself has no mistake.
-- Theme words are compared as the list's words are. Their order and repeats make no difference, nor do spaces around them, and a second `--theme` adds to the first. Messages name them in Unicode's order if they aren't in the list, and otherwise in the list's.
+- Theme words are compared as the list's words are. Their order and repeats make no difference, nor do spaces around them, and a second `--theme` adds to the first. Messages name them in Unicode's order.
 - Theme words that aren't in the list are reported first, then that no word is left, then too many theme words, and then too few words. The words that are counted are those that aren't kept out.
-- With `--count`, a failure names the theme words outside the largest comb that was found, if there are any.
+- With `--count`, a failure names the theme words outside the largest comb that was found, if there are any, or all of them if no two words could be joined. The search doesn't try every comb.
 - With neither `--rows` nor `--count`, every word that isn't kept out is used, so the comb's outline is irregular. A word that no place is found for stops the run and is named. It's never dropped silently. The words that are named are those outside the largest comb that was found. The search doesn't try every comb, so another seed may find a place.
 - With `--rows`, a failure says whether the words can't fill the shape or the search gave up. The search is limited by a count of steps and not by the clock.
 - Rows are centered. Where the grid doesn't allow that, as in 3,3,3, they're staggered.

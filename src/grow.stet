@@ -1,14 +1,22 @@
-// Grows a comb that holds every word of the list. It keeps filling the snuggest corner that a word
-// fits. Then, many times over, it tears out some words and grows them back, in search of a tighter
-// comb.
+// Grows a comb that holds every word of the list, or a given number of them. It keeps filling the
+// snuggest corner that a word fits. Then, many times over, it tears out some words and grows them
+// back, in search of a tighter comb.
 import random { Rng }
-import ./board { Board }
+import ./board { Board, Move }
 import ./comb { Comb }
 import ./grid { Hexagon, Site }
+import ./six
 import ./words { Entry, Word }
 
 // The words that no place was found for.
 pub data LeftOver { words: List<Word> }
+
+pub type CountError =
+  | too_few_words(needed: Int, found: Int)
+  | no_comb(count: Int, unplaced: List<Word>)  // the theme words that found no place
+
+// A comb of `count` answers. It has every required word, and any others make up the number.
+data Goal { count: Int, is_required: List<Bool> }
 
 // The rounds of regrowing, times the number of words. More gives slightly tighter combs.
 const usual_effort = 500_000
@@ -32,21 +40,56 @@ pub fn grow_comb(entries: [Entry], edit rng: Rng, effort: Int = usual_effort) ->
     every answer in result.answers { entries.has(answer.entry) }
   }
 
+  goal = Goal { count: entries.size, is_required: List.filled(entries.size, true) }
+  best = search(entries, goal, edit rng, effort)
+  left_over = best.unused_words()
+  if not left_over.is_empty() { fail LeftOver { words: left_over } }
+  best.to_comb()
+}
+
+// Grows a comb of `count` answers, from the theme words and any others.
+pub fn grow_to_count(
+  entries: [Entry],
+  count: Int,
+  theme: Set<Word>,
+  edit rng: Rng,
+  effort: Int = usual_effort,
+) -> Comb {
+  require 1 <= count and theme.size <= count
+
+  if count > entries.size { fail CountError.too_few_words(count, entries.size) }
+
+  goal = Goal { count, is_required: entries.map(entry => theme.has(entry.word)) }
+  best = search(entries, goal, edit rng, effort)
+  left_out = best.unused_words().filter(word => theme.has(word))
+  if best.placed.size != count or not left_out.is_empty() {
+    // A word that no other could be joined to hasn't found a place either.
+    unplaced = if best.placed.size == 1 { theme.keys() } else { left_out }
+    fail CountError.no_comb(count, unplaced.sorted())
+  }
+
+  best.to_comb()
+}
+
+// Returns the best comb that was found, which may fall short of the goal.
+fn search(entries: [Entry], goal: Goal, edit rng: Rng, effort: Int) -> Board {
+  claim result.entries == entries
+
   ease = ease_of_each(entries)
   var current = Board(entries)
-  grow(edit current, ease, edit rng)
+  grow(edit current, goal, ease, edit rng)
 
-  var best = current.placed, best_score = score_of(current)
+  var best = current.placed, best_score = score_of(current, goal)
   var kept = best, kept_score = best_score
   for _ in 0..rounds_for(entries.size, effort) {
-    if should_start_over(current, edit rng) {
-      start_over(edit current, edit rng)
+    if should_start_over(current, goal, edit rng) {
+      start_over(edit current, goal, edit rng)
     } else {
       tear_out_some(edit current, edit rng)
-      grow(edit current, ease, edit rng)
+      grow(edit current, goal, ease, edit rng)
     }
 
-    score = score_of(current)
+    score = score_of(current, goal)
     if score < best_score {
       best = current.placed
       best_score = score
@@ -61,9 +104,7 @@ pub fn grow_comb(entries: [Entry], edit rng: Rng, effort: Int = usual_effort) ->
   }
 
   current.reset_to(best)
-  left_over = current.unused_words()
-  if not left_over.is_empty() { fail LeftOver { words: left_over } }
-  current.to_comb()
+  current
 }
 
 // A short list has few combs to try.
@@ -72,15 +113,20 @@ fn rounds_for(word_count: Int, effort: Int) -> Int {
 }
 
 // The more words are left over, the likelier it is that the fault lies with those that were placed.
-fn should_start_over(current: Board, edit rng: Rng) -> Bool {
-  left_over = current.entries.size - current.placed.size
-  left_over > 0 and rng.below(current.entries.size) < left_over
+fn should_start_over(current: Board, goal: Goal, edit rng: Rng) -> Bool {
+  left_over = goal.count - current.placed.size
+  left_over > 0 and rng.below(goal.count) < left_over
 }
 
 // This favors no word. Otherwise the same awkward ones would go first, and shut out the rest again.
-fn start_over(edit current: Board, edit rng: Rng) {
+// It may even begin with a spare word, since a required one may fit nowhere.
+fn start_over(edit current: Board, goal: Goal, edit rng: Rng) {
   current.reset_to(Map())
-  grow(edit current, List.filled(current.entries.size, 1), edit rng)
+  if spare_room(current, goal) > 0 and rng.chance(0.5) {
+    add_spare_words(edit current, goal, 1, edit rng, (_, _) => true)
+  }
+
+  grow(edit current, goal, List.filled(current.entries.size, 1), edit rng)
 }
 
 // A looser comb is sometimes kept, so that the search can get out of a dead end.
@@ -99,21 +145,87 @@ fn ease_of_each(entries: [Entry]) -> List<Int> {
   entries.map(entry => entry.word.sum(letter => counts[letter]))
 }
 
-fn grow(edit current: Board, ease: [Int], edit rng: Rng) {
+// The required words go first, with whatever words it takes to link them.
+fn grow(edit current: Board, goal: Goal, ease: [Int], edit rng: Rng) {
+  loop {
+    size = goal.count - spare_room(current, goal)
+    fill_corners(edit current, size, edit rng, (_, move) => if goal.is_required[move.entry] {
+      ease[move.entry]
+    } else {
+      none
+    })
+
+    if spare_room(current, goal) == 0 { return }
+    if current.placed.size == size or not add_link(edit current, goal, edit rng) { break }
+  }
+
+  add_spare_words(edit current, goal, spare_room(current, goal), edit rng, (_, _) => true)
+}
+
+fn waiting_words(current: Board, goal: Goal) -> List<Word> {
+  var waiting = List<Word>()
+  for at, entry in current.entries {
+    if goal.is_required[at] and not current.has_placed(at) { waiting.push(entry.word) }
+  }
+
+  waiting
+}
+
+// How many more words may go in that aren't required.
+fn spare_room(current: Board, goal: Goal) -> Int {
+  goal.count - current.placed.size - waiting_words(current, goal).size
+}
+
+fn add_spare_words(
+  edit current: Board,
+  goal: Goal,
+  count: Int,
+  edit rng: Rng,
+  is_useful: fn(Site, Move) -> Bool,
+) {
+  fill_corners(edit current, current.placed.size + count, edit rng, (site, move) => {
+    if not goal.is_required[move.entry] and is_useful(site, move) { 1 } else { none }
+  })
+}
+
+// Adds a word that leaves a letter open for a waiting word, or failing that, for a word that could
+// lead to one, and so on. Returns false if there's none.
+fn add_link(edit current: Board, goal: Goal, edit rng: Rng) -> Bool {
+  filled = Set.of(current.placed.keys())
+  var leads = Set.of(waiting_words(current, goal).flat_map(word => word))
+  loop {
+    add_spare_words(edit current, goal, 1, edit rng, (site, move) => {
+      six.of(side => leads.has(move.ring[side]) and not filled.has(site.neighbor(side))).has(true)
+    })
+
+    if current.placed.size > filled.size { return true }
+    further = Set.of(
+      current.entries
+        .filter(entry => entry.word.any(letter => leads.has(letter)))
+        .flat_map(entry => entry.word)
+    )
+    if further.size == leads.size { return false }
+    leads = further
+  }
+}
+
+// Adds words until the comb has `size`, or none fits. `ease_of` is none for a move that's ruled
+// out.
+fn fill_corners(edit current: Board, size: Int, edit rng: Rng, ease_of: fn(Site, Move) -> Int?) {
   var frontier = Map<Site, Int>()
   if current.placed.is_empty() { frontier[Site { column: 0, row: 0 }] = 0 }
   for site, _ in current.placed { add_neighbors(edit frontier, current, site) }
 
   middle = middle_of(frontier.keys())
-  while current.placed.size < current.entries.size {
+  while current.placed.size < size {
     site = frontier.keys().min_by(site => (-frontier[site], remoteness(site, middle))) else return
     _ = frontier.swap_remove(site)
 
     // Awkward words tend to go first, while there are still words to fit around them.
-    moves = current.moves_at(site)
-    chances = moves.map(move => F64(ease[move.entry]) * (1.0 + rng.float()))
-    chosen = chances.find_min_by(chance => chance) else continue
-    current.place(site, moves[chosen])
+    chances = current.moves_at(site)
+      .filter_map(move => (move, F64(try ease_of(site, move)) * (1.0 + rng.float())))
+    (chosen, _) = chances.min_by(((_, chance)) => chance) else continue
+    current.place(site, chosen)
     add_neighbors(edit frontier, current, site)
   }
 }
@@ -163,12 +275,12 @@ fn remoteness(site: Site, from: Hexagon) -> Int {
   (center.x - from.x).pow(2) + 5 * (center.y - from.y).pow(2)
 }
 
-fn score_of(current: Board) -> Score {
+fn score_of(current: Board, goal: Goal) -> Score {
   sites = current.placed.keys()
   middle = middle_of(sites)
   open_sides = sites.sum(site => 6 - current.neighbor_count(site))
   spread = sites.sum(site => remoteness(site, middle)) / sites.size
 
   // Shared letters alone would favor a sprawling comb. These weights were chosen by eye.
-  Score { left_over: current.entries.size - sites.size, looseness: 4 * open_sides + spread }
+  Score { left_over: goal.count - sites.size, looseness: 4 * open_sides + spread }
 }

@@ -1,5 +1,5 @@
 import ./comb { joints_of }
-import ./samples { entry, hive_list, is_one_piece, word }
+import ./samples { bank_list, entry, hive_list, is_one_piece, word }
 import ./six
 
 fn grown(entries: [Entry], seed: Int, effort: Int) -> Comb {
@@ -84,4 +84,81 @@ test "a small comb is found, and just the words that don't belong in it are left
   strangers = ["пчёлка", "трутни"].first_items(stranger_count).map(entry)
   entries = strangers + words_of_a_comb(size, edit rng)
   expect left_over_from(entries, seed) == strangers.map(stranger => stranger.word)
+}
+
+fn counted(
+  entries: [Entry],
+  count: Int,
+  theme: [Entry],
+  seed: Int,
+  effort: Int = usual_effort,
+) -> Comb {
+  var rng = random.new(seed)
+  grow_to_count(entries, count, Set.of(theme.map(entry => entry.word)), edit rng, effort)
+}
+
+fn has_all(filled: Comb, theme: [Entry]) -> Bool {
+  theme.all(entry => filled.answers.any(answer => answer.entry == entry))
+}
+
+// A perfect hexagon shares 42 cells, and a straggling chain 18.
+test "ten theme words from the bank fit a tight comb of 19" {
+  set_time_limit(120s)
+  seed = each(1..=5)
+  var rng = random.new(seed)
+  bank = words.parse_list(bank_list)
+  theme = rng.sample(bank, 10)
+  filled = counted(bank, 19, theme, seed)
+  expect filled.answers.size == 19 and has_all(filled, theme) and is_one_piece(filled.answers)
+  expect joints_of(filled.answers).size >= 35
+}
+
+test "the other words vary with the seed" {
+  bank = words.parse_list(bank_list)
+  picks = List.filled_by(5, seed => {
+    counted(bank, 4, bank[..1], seed, effort: 10_000).answers
+      .map(answer => answer.entry.line)
+      .sorted()
+  })
+
+  expect Set.of(picks).size == 5
+}
+
+// Most of the bank's words would fit beside NECTAR, but only one leads on, by its Latin A.
+test "theme words are joined through the only chain of words that will do" {
+  bank = words.parse_list(bank_list)
+  chain = ["aбвгде", "гжзлик", "лмнопр"].map(entry)
+  filled = counted(bank + chain, 4, [bank[0], chain[2]], seed: each(0..5), effort: 10_000)
+  expect has_all(filled, chain + [bank[0]])
+}
+
+test "whichever of a comb's words are the theme, a comb of its size is found" (
+  seed: u32,
+  size: CombSize,
+  stranger_count: StrangerCount,
+) {
+  var rng = random.new(seed)
+  strangers = ["пчёлка", "трутни"].first_items(stranger_count).map(entry)
+  members = words_of_a_comb(size, edit rng)
+  theme = rng.sample(members, rng.between(0, size))
+  filled = counted(strangers + members, size, theme, seed)
+  expect filled.answers.size == size and has_all(filled, members)
+}
+
+test "a theme word that fits nowhere is the one that's named" {
+  hive = words.parse_list(hive_list)
+  stranger = entry("пчёлка")
+  (count, others) = each((2, 0), (5, 0), (3, 1), (5, 4))
+  _ = counted(
+    [stranger] + hive,
+    count,
+    [stranger] + hive[..others],
+    seed: each(1..=3),
+    effort: 10_000,
+  ) catch error {
+    expect error == :no_comb(count, [stranger.word])
+    return
+  }
+
+  panic("a comb was made")
 }

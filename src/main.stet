@@ -18,12 +18,15 @@ import ./words { Word }
 data Options {
   list: cli.File,  // a six-letter word and its clue on each line
   folder: cli.File,  // where to save the three files
-  rows: Shape?,  // pick words for a regular comb, such as 3,4,3 (otherwise all are used)
+  rows: Shape?,  // pick words for a regular comb, such as 3,4,3
+  count: Count?,  // pick this many words for an irregular comb
   themes: List<Theme>,  // words that must be in the comb, even if they're avoided
   avoid: List<cli.File>,  // keep out the first word of each line, as in an earlier answers.txt
   title: Text = "Words Around the Honeycomb",  // the heading of both pages
   seed: Int = 1,  // another number gives another puzzle
-}
+} where rows is none or count is none, "--rows and --count can't be given together"
+
+type Count = Int where it >= 1
 
 Options is cli.Cli {
   list as "WORDS", folder as "FOLDER", themes as "--theme WORD,WORD", avoid as "--avoid FILE"
@@ -32,7 +35,7 @@ Options is cli.Cli {
 fn Options.theme_words(self) -> Set<Word> { Set.of(@themes.flat_map(given => given.words)) }
 
 // The number of answers, if one was asked for.
-fn Options.room(self) -> Int? { @rows?.size() }
+fn Options.room(self) -> Int? { @rows?.size() else @count }
 
 type SavedOver { output: Text, input: Text }
 type BadWordsToAvoid { messages: List<Text> }
@@ -57,15 +60,15 @@ fn run(options: Options) {
     }
   }
 
-  // The puzzle has only entries of the list that aren't kept out, and without `--rows` it has them
-  // all.
+  // The puzzle has only entries of the list that aren't kept out, and with neither `--rows` nor
+  // `--count` it has them all.
   claim before page.render(made, _, _) {
     any words.parse_list(_) returned listed {
       any read_avoided(_) returned avoided {
         (every answer in made.comb.answers {
           listed.has(answer.entry) and not is_kept_out(answer.entry.word, avoided, options)
         })
-          and (options.rows is not none or every entry in listed {
+          and (options.rows is not none or options.count is not none or every entry in listed {
             is_kept_out(entry.word, avoided, options)
               or any answer in made.comb.answers { answer.entry == entry }
           })
@@ -107,9 +110,12 @@ fn run(options: Options) {
   theme_words = options.theme_words()
   entries = selection.available(listed, read_avoided(options.avoid), theme_words, options.room())
   var rng = random.new(options.seed)
-  filled = match options.rows {
-    some(outline) => fill.fill_comb(entries, outline, edit rng, theme: theme_words)
-    none => grow.grow_comb(entries, edit rng)
+  filled = if options.rows is some(outline) {
+    fill.fill_comb(entries, outline, edit rng, theme: theme_words)
+  } else if options.count is some(count) {
+    grow.grow_to_count(entries, count, theme_words, edit rng)
+  } else {
+    grow.grow_comb(entries, edit rng)
   }
 
   made = Puzzle(filled)
@@ -193,6 +199,17 @@ fn explain(error: fill.FillError, list_note: Str = "") -> Text {
   }
 }
 
+fn explain_count(error: grow.CountError, list_note: Str) -> List<Text> {
+  match error {
+    :too_few_words(needed, found) => [
+      "that count takes {needed} words, and the list has {found}{list_note}",
+    ]
+    :no_comb(count, unplaced) => unplaced.map(
+      word => "found no place for theme word {words.text_of(word)}"
+    ) + ["found no comb of {count} answers; add words, or try another count or seed"]
+  }
+}
+
 fn report(exit_code: u8, messages: [Text]) -> u8 {
   for message in messages { io.print_error("honeycomb: {message}") }
   exit_code
@@ -214,6 +231,7 @@ fn main() -> u8 {
         ),
       )
       fill.FillError(error) => report(1, [explain(error, list_note)])
+      grow.CountError(error) => report(1, explain_count(error, list_note))
       SavedOver(clash) => report(2, ["{clash.output} would be saved over {clash.input}"])
       io.Error(error) => report(2, ["{error}"])
     }

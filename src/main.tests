@@ -520,3 +520,83 @@ test "rows are refused if a theme word can't be in them" with scenarios {
       == refusal(1, "these words can't fill those rows; add words, or ask for a smaller comb")
   })
 }
+
+test "a reader can solve a comb of --count answers, with its theme words" with scenarios {
+  set_time_limit(120s)
+  with_list(bank_list, () => {
+    expect run_command("list out --count 7 --theme apiary,waggle,buzzed").exit_code == 0
+    answers = solve_saved(bank_list)
+    expect answers.size == 7 and Set.of(answers).has_all(Set.of(["APIARY", "WAGGLE", "BUZZED"]))
+
+    write_file("list", bank_list.replace("full of", "with"))
+    _ = run_command("list mended --count 7 --theme buzzed,waggle,apiary")
+    expect saved("mended/key.svg") == saved("out/key.svg").replace("full of", "with")
+  })
+}
+
+test "one month's answers are kept out of the next" with scenarios {
+  with_list(small_bank, () => {
+    write_file("old.txt", "# Last year\nNectar\nnectar  Again\nwalrus\n")
+    expect run_command("list may --rows 1 --theme Pollen,POLLEN") == CommandResult {
+      stdout: "1 answer, 2 starter letters\nwarning: the clue on line 3 gives away POLLEN\n",
+    }
+
+    expect run_command("list june --count 1 --avoid may/answers.txt --avoid old.txt")
+      == CommandResult {
+        stdout: "1 answer, 2 starter letters\nwarning: the clue on line 5 gives away MEADOW\n",
+      }
+
+    expect run_command("list june --avoid june/answers.txt")
+      == refusal(2, "answers.txt would be saved over the words to avoid in june/answers.txt")
+  })
+}
+
+test "another word joins two theme words that share no letter" with scenarios {
+  list = """
+    pollen  Gold pollen
+    flower  Bloom
+    waggle  The waggle dance
+    guards  Door guards
+    meadow  Green meadow
+    sticky  Like honey
+    """
+  expect_printed(list, "--count 3 --theme sticky,flower", [
+    "3 answers, 2 starter letters",
+    "warning: the clue on line 4 gives away GUARDS",
+  ])
+}
+
+test "a count below 1, or with --rows, is a bad option" with scenarios {
+  with_list(small_bank, () => {
+    ran = run_command("list out --count {each("0", "-1", "two", "1 --rows 1")}")
+    expect ran.exit_code == 2 and ran.stderr.contains("--count")
+    expect read_file("out/puzzle.svg") is none
+  })
+}
+
+test "a count that can't be met is refused" with scenarios {
+  with_list(small_bank, () => {
+    write_file("old", "nectar")
+    expect run_command("list out --count 2 --theme nectar,meadow,pollen,Nectar")
+      == refusal(1, "there are 3 theme words, and room for 2")
+    expect run_command("list out --count 9223372036854775807")
+      == refusal(1, "that count takes 9223372036854775807 words, and the list has 3")
+    expect run_command("list out --count 3 --avoid old")
+      == refusal(1, "that count takes 3 words, and the list has 2 after --avoid")
+  })
+}
+
+test "if no comb of that count is found, the theme words with no place are named" with scenarios {
+  advice = "answers; add words, or try another count or seed"
+  with_list(sticky_list, () => {
+    expect run_command("list out --count 4") == refusal(1, "found no comb of 4 {advice}")
+    expect run_command("list out --count 3 --theme sticky,flower")
+      == refusal(1, "found no place for theme word STICKY\nhoneycomb: found no comb of 3 {advice}")
+
+    expect run_command("list out --count 2 --theme sticky,flower").stderr.lines() == [
+      "honeycomb: found no place for theme word FLOWER",
+      "honeycomb: found no place for theme word STICKY",
+      "honeycomb: found no comb of 2 {advice}",
+    ]
+  })
+}
