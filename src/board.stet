@@ -89,10 +89,8 @@ pub fn Board.reset_to(edit self, placed: Map<Site, Move>) {
 
 // This looks at what's placed, so that a slip in `is_used` can't drop a word unnoticed.
 pub fn Board.unused_words(self) -> List<Word> {
-  claim if result.is_empty() {
-    every at in 0..@entries.size {
-      any _, move in @placed { move.entry == at }
-    }
+  claim every at in 0..@entries.size {
+    result.has(@entries[at].word) or any _, move in @placed { move.entry == at }
   }
 
   used = Set.of(@placed.map((_, move) => move.entry))

@@ -38,6 +38,15 @@ pub fn fill_comb(
     every answer in result.answers { entries.has(answer.entry) }
   }
 
+  // It has the number of answers that was asked for, and each of the list's theme words.
+  claim if succeeds {
+    result.answers.size == outline.size() and every entry in entries {
+      if theme.has(entry.word) {
+        any answer in result.answers { answer.entry == entry }
+      }
+    }
+  }
+
   if outline.size() > entries.size { fail FillError.too_few_words(outline.size(), entries.size) }
 
   // A bad early choice can take very long to back out of, so the search starts over now and then.
@@ -46,12 +55,18 @@ pub fn fill_comb(
   var current = Board(entries), patience = 100
   loop {
     match search(edit current, sites, themed, patience, edit rng) {
-      :filled => return current.to_comb()
+      :filled => break
       :exhausted => fail FillError.impossible
       :out_of_patience if patience * 2 > effort / entries.size => fail FillError.gave_up
       :out_of_patience => patience *= 2
     }
   }
+
+  if current.placed.size != outline.size() or current.unused_words().any(word => theme.has(word)) {
+    panic("the search fills every site, and keeps one for each theme word")
+  }
+
+  current.to_comb()
 }
 
 // `themed` has the theme words' positions in the list, and `patience` is the number of dead ends to

@@ -57,6 +57,20 @@ pub fn grow_to_count(
 ) -> Comb {
   require 1 <= count and theme.size <= count
 
+  // Each answer is a word of the list, with its own clue.
+  claim if succeeds {
+    every answer in result.answers { entries.has(answer.entry) }
+  }
+
+  // It has the number of answers that was asked for, and each of the list's theme words.
+  claim if succeeds {
+    result.answers.size == count and every entry in entries {
+      if theme.has(entry.word) {
+        any answer in result.answers { answer.entry == entry }
+      }
+    }
+  }
+
   if count > entries.size { fail CountError.too_few_words(count, entries.size) }
 
   goal = Goal { count, is_required: entries.map(entry => theme.has(entry.word)) }

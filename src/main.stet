@@ -32,7 +32,11 @@ Options is cli.Cli {
   list as "WORDS", folder as "FOLDER", themes as "--theme WORD,WORD", avoid as "--avoid FILE"
 }
 
-fn Options.theme_words(self) -> Set<Word> { Set.of(@themes.flat_map(given => given.words)) }
+fn Options.theme_words(self) -> Set<Word> {
+  claim every word: Word { result.has(word) == is_theme_word(word, self) }
+
+  Set.of(@themes.flat_map(given => given.words))
+}
 
 // The number of answers, if one was asked for.
 fn Options.room(self) -> Int? { @rows?.size() else @count }
@@ -64,16 +68,31 @@ fn run(options: Options) {
   // `--count` it has them all.
   claim before page.render(made, _, _) {
     any words.parse_list(_) returned listed {
-      any read_avoided(_) returned avoided {
-        (every answer in made.comb.answers {
-          listed.has(answer.entry) and not is_kept_out(answer.entry.word, avoided, options)
-        })
+      any read_avoided(files) returned avoided {
+        identical(files, options.avoid)
+          and (every answer in made.comb.answers {
+            listed.has(answer.entry) and not is_kept_out(answer.entry.word, avoided, options)
+          })
           and (options.rows is not none or options.count is not none or every entry in listed {
             is_kept_out(entry.word, avoided, options)
               or any answer in made.comb.answers { answer.entry == entry }
           })
       }
     }
+  }
+
+  // It has every theme word, and just the number of answers that was asked for.
+  claim before page.render(made, _, _) {
+    every word: Word {
+      if is_theme_word(word, options) {
+        any answer in made.comb.answers { answer.entry.word == word }
+      }
+    }
+  }
+
+  claim before page.render(made, _, _) {
+    (if options.rows is some(outline) { made.comb.answers.size == outline.size() })
+      and (if options.count is some(count) { made.comb.answers.size == count })
   }
 
   // No two clues on a sheet are the same, so a reader can tell which word goes with each number.
@@ -139,8 +158,21 @@ fn refuse_to_save_over(input: Path, input_name: Str, folder: Path) {
 }
 
 fn read_avoided(files: [cli.File]) -> Set<Word> {
+  // Every file is read, and none of the words that are found in it is lost.
+  claim if succeeds { io.read_text.calls.size == files.size }
+  claim before io.read_text(path, _) { identical(path, files[io.read_text.calls.size].path()) }
+  claim if succeeds {
+    every io.read_text(_, _) returned text {
+      if words.parse_first_words(text) returns parsed { result.has_all(parsed.words) }
+    }
+  }
+
   var avoided = Set<Word>(), messages = List<Text>()
   for file in files {
+    invariant every io.read_text(_, _) returned text {
+      if words.parse_first_words(text) returns parsed { avoided.has_all(parsed.words) }
+    }
+
     found = words.parse_first_words(io.read_text(file.path()))
     avoided.add_all(found.words)
     for line in found.bad_lines { messages.push("{file.text()}: {line.message()}") }

@@ -9,6 +9,20 @@ pub type SelectionError =
 // They keep their order, so the comb is the same as if the others' lines were commented out. `room`
 // is the number of answers, if the editor chose one.
 pub fn available(listed: [Entry], avoided: Set<Word>, theme: Set<Word>, room: Int?) -> List<Entry> {
+  claim if succeeds {
+    every entry: Entry {
+      result.has(entry)
+        == (listed.has(entry) and (theme.has(entry.word) or not avoided.has(entry.word)))
+    }
+  }
+
+  // No theme word is passed over in silence.
+  claim if succeeds {
+    every word in theme {
+      any entry in result { entry.word == word }
+    }
+  }
+
   missing = theme.difference(Set.of(listed.map(entry => entry.word)))
   if not missing.is_empty() { fail SelectionError.not_listed(missing.keys().sorted()) }
 
