@@ -24,6 +24,7 @@ expect_answers() {
   shift
   "$PROGRAM" list out "$@"
   test "$(grep -c "class='number'" out/puzzle.svg)" = "$count"
+  test "$(grep -c '' out/answers.txt)" = "$count"
 }
 
 make_list etaoinsrhldc 3000 > list
@@ -41,3 +42,11 @@ make_list etaoinsrhldc "$size" | awk '{ print $0, "is for", $1 }' > list
 expect_answers "$size" > summary
 awk '{ print "warning: the clue on line", NR, "gives away", toupper($1) }' list > expected
 tail -n +2 summary | cmp - expected
+
+# Half of the list is avoided, and a tenth of it is the theme, which is taken from that half.
+head -n $((size / 2)) list > avoided
+head -n $((size / 10)) list | cut -c 1-6 > theme
+expect_answers $((size / 2)) --count $((size / 2)) --avoid avoided --theme "$(paste -s -d , theme)" > summary
+cut -c 1-6 out/answers.txt | tr A-Z a-z > answers
+test "$(grep -c -F -f theme answers)" = $((size / 10))
+test "$(cut -c 1-6 avoided | grep -c -F -f answers)" = $((size / 10))

@@ -15,3 +15,15 @@ grep -q 'Bees &amp; Quiz' hexagon/puzzle.svg
 # An editor can make an old puzzle again, so only a change that's meant to redraw it may alter these.
 test "$(cat hive/puzzle.svg hive/key.svg | cksum)" = '510020407 51341'
 test "$(cat hexagon/puzzle.svg hexagon/key.svg | cksum)" = '186262641 44015'
+
+# The two months in README.md, and a third.
+"$PROGRAM" "$examples/bank.txt" june --rows 3,4,5,4,3 > summary
+"$PROGRAM" "$examples/bank.txt" july --rows 3,4,5,4,3 --theme apiary,waggle \
+  --avoid june/answers.txt > summary
+"$PROGRAM" "$examples/bank.txt" august --count 19 --theme swarms,smoker,buzzed,sticky \
+  --avoid june/answers.txt --avoid july/answers.txt > summary
+test "$(grep -c '^APIARY  \|^WAGGLE  ' july/answers.txt)" = 2
+test "$(grep -c '^SWARMS  \|^SMOKER  \|^BUZZED  \|^STICKY  ' august/answers.txt)" = 4
+cat june/answers.txt july/answers.txt august/answers.txt > all
+test "$(grep -c '' all)" = 57
+test -z "$(grep -v '^APIARY\|^WAGGLE\|^SWARMS\|^SMOKER\|^BUZZED\|^STICKY' all | sort | uniq -d)"
