@@ -14,24 +14,34 @@ A list that repeats a word or a clue is refused. Reading it has three limits:
 - Any line break ends a line, even a Shift-Return inside a clue.
 - Capitals follow Unicode's general rule, so type Turkish or Greek words in capitals.
 
-This grows a comb that holds every word of a list, and saves tmp/may/puzzle.svg and tmp/may/key.svg:
+This grows a comb that holds every word of a list, and saves puzzle.svg, key.svg and answers.txt in tmp/may:
 
     out/honeycomb examples/hive.txt tmp/may
 
-This picks 19 words from a longer list, to fill a perfect hexagon:
+answers.txt has a line for each answer, in number order: the word in capitals, two spaces, and its clue.
 
-    out/honeycomb examples/bank.txt tmp/june --rows 3,4,5,4,3 --title "June Puzzle" --seed 6
+## Month by month
+These pick 19 words from one bank, to fill a perfect hexagon. July's has APIARY and WAGGLE, and repeats no other answer from June:
 
-- `--rows` gives the number of answers in each row. It needs about four times as many words as it will use.
-- `--seed` picks another puzzle. The same words in the same order, with the same seed, give the same comb, so you can mend a clue and run it again.
+    out/honeycomb examples/bank.txt tmp/june --rows 3,4,5,4,3 --title "June Puzzle"
+    out/honeycomb examples/bank.txt tmp/july --rows 3,4,5,4,3 --title "July Puzzle" --theme apiary,waggle --avoid tmp/june/answers.txt
+
+After most other Junes, no hexagon of the words that are left holds those two, and the program says so. Then ask for `--count 19` in place of `--rows`.
+
+- `--rows` gives the number of answers in each row. It needs about four times as many words as it will use, and seldom holds many theme words.
+- `--count` gives the number of answers in a tight, irregular comb, which holds many more. With neither this nor `--rows`, every word that isn't kept out is used.
+- `--theme` names words of the list that must be in the comb, even if they're also avoided.
+- `--avoid` keeps out the first word of each line of a file, and may be given several times. The file is read like a list, but needs no clues.
+- `--seed` picks another puzzle. The same words in the same order, with the same options and seed, give the same comb, so you can mend a clue and run it again.
 - `--title` is the heading of both pages.
 
+## Warnings and failures
 If the title or a printed clue spells out one of the comb's answers, the puzzle is still made as written, and the exit code is 0. A line for each giveaway follows the summary on standard output:
 
     warning: the title gives away POLLEN
     warning: the clue on line 4 gives away KEEPER
 
-A comb of 20 words takes under a second, and one of 20,000 about ten. The exit code is 1 if the list has a mistake or no comb was found, and 2 for a bad option or a file that can't be read or saved. It's 101 if the pictures were saved but the summary couldn't be printed.
+A comb of 20 words takes under a second, and one of 20,000 about ten. A search for `--rows` takes about ten seconds to give up, and longer with dozens of theme words. The exit code is 1 if the list or a file to avoid has a mistake, a theme word isn't in the list, or no comb was found. It's 2 for a bad option, a file that can't be read or saved, or an input that would be saved over. It's 101 if the files were saved but the summary couldn't be printed.
 
 ## How sure it is
 **Proved,** for every puzzle that's made:
@@ -39,24 +49,29 @@ A comb of 20 words takes under a second, and one of 20,000 about ten. The exit c
 - Every starter letter is needed: without it, a second set would fit.
 - On the grid, a number's cells are the six hexagons that touch it, in clockwise order. A letter never lands on a number, and two answers share at most one cell.
 - Every answer is one of the words that were read from the list, with its own clue. Answers are numbered in reading order.
+- No answer is a word that was read from a file to avoid, unless it's a theme word. Every such file is read.
 - No two clues on a sheet are the same, once their letters are put in the form that words are compared in.
 - The summary is followed by a warning for every answer of the comb that its title or one of its clues spells out in that form, and for nothing else. Neither is printed unless the save succeeded.
 - The letters chosen for the puzzle's picture are its starters, all of them and no others, and it gets no arrow. Those chosen for the key's are the solution, in every cell.
-- The two pictures that go to be saved are drawn from the same puzzle, and neither takes the other's place.
+- The two pictures and the answers.txt that go to be saved are made from the same puzzle, and none takes another's place.
 
-Apart from the rule on repeated clues, the proofs begin once the list has been read. They stop at which letter is chosen for which cell of the grid, and say nothing of the SVG that draws it, the rest of the page, or saving. Nor do they say that a search ends or finds a comb. The search for starters has no limit, so a very ambiguous comb could take a long time.
+Apart from the rule on repeated clues, the proofs begin once the words have been read from the list, the files to avoid and `--theme`. They stop at which letter is chosen for which cell of the grid, and say nothing of the SVG that draws it, the rest of the page, or saving. Nor do they say that a search ends or finds a comb. The search for starters has no limit, so a very ambiguous comb could take a long time.
 
 **Checked on every run,** by checks that are proved to let no bad comb through:
 - Every answer circles its own number, neighbors agree in every shared cell, no word is used twice, and the comb is one piece. This check is also proved to accept every comb that keeps those rules.
-- Without `--rows`, the comb has every word that was read, or else the run stops.
+- The comb has every theme word, and just the number of answers that `--rows` or `--count` asks for, or else the run stops.
+- With neither of those, the comb has every word that was read and isn't kept out, or else the run stops.
 
 **Only tested:**
-- That the form in which words and clues are compared ignores capitals, ligatures, the way an accent was typed and runs of spaces, and nothing else.
+- That the form in which clues are compared ignores capitals, ligatures, the way an accent was typed, runs of spaces and characters that can't be seen, and nothing else. A word with one of those characters is refused.
 - The warnings' wording, line numbers and order, that none is repeated, and which marks count as an accent on an answer's last letter.
-- Reading the list, finding a comb at all, naming the right words if none is found, and that `--rows` gives the shape that was asked for.
+- Reading the list, the files to avoid and `--theme`, finding a comb at all, naming the right words if none is found, and that `--rows` gives the shape that was asked for.
+- That rows are only called impossible if no comb has every theme word. This is compared with a plain search, on combs of up to four answers.
+- That three theme words from the example bank usually fill 3,4,5,4,3, that ten fit a tight `--count 19`, and that avoiding a word is the same as commenting it out.
+- That the lines of answers.txt are the answers and clues that a reader finds on the sheet, in number order.
 - That the pictures show the puzzle that was proved. The tests work out where each mark of the SVG files lands on the page. They solve the puzzle with a separate plain solver, compare that with the key, and follow each of the key's arrows from its dot.
 - That the sheets can be read: nothing is off the page or on top of something else, no hole is left blank, cells can be told from wax in gray, and the instructions give the right number of starters. The tests use combs of up to 102 answers and lists of up to 10,000 clues, and estimate text by Arial's widths. They don't run a browser, and another font may be wider. In a key, numbers from 10,000 on can touch their arrows.
 - That the rest of the puzzle's file gives nothing away. With the same shape and clues, and no starters, it's the same file whatever the answers are.
 - That no other choice of cells would need fewer starters. This is tested on small combs of real words, and may not hold for a very ambiguous comb.
 - That the same list and options still give the same two pictures. Those of two examples are pinned.
-- That a failed run, or two at once, never leaves a key beside another puzzle, and that a full disk leaves the old pair as it was.
+- That a failed run, or two at once, never leaves a key or answers.txt beside another puzzle, that a full disk leaves the three old files as they were, and that no input is saved over.
