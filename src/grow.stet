@@ -133,11 +133,11 @@ fn should_start_over(current: Board, goal: Goal, edit rng: Rng) -> Bool {
 }
 
 // This favors no word. Otherwise the same awkward ones would go first, and shut out the rest again.
-// It may even begin with a spare word, since a required one may fit nowhere.
+// So could the required ones, so it may begin with a few words of any kind.
 fn start_over(edit current: Board, goal: Goal, edit rng: Rng) {
   current.reset_to(Map())
-  if spare_room(current, goal) > 0 and rng.chance(0.5) {
-    add_spare_words(edit current, goal, 1, edit rng, (_, _) => true)
+  while spare_room(current, goal) > 0 and rng.chance(0.75) {
+    fill_corners(edit current, current.placed.size + 1, edit rng, (_, _) => 1)
   }
 
   grow(edit current, goal, List.filled(current.entries.size, 1), edit rng)

@@ -132,17 +132,28 @@ test "theme words are joined through the only chain of words that will do" {
   expect has_all(filled, chain + [bank[0]])
 }
 
-test "whichever of a comb's words are the theme, a comb of its size is found" (
-  seed: u32,
-  size: CombSize,
-  stranger_count: StrangerCount,
-) {
+fn expect_comb_is_found(seed: Int, size: Int, stranger_count: Int) {
   var rng = random.new(seed)
   strangers = ["пчёлка", "трутни"].first_items(stranger_count).map(entry)
   members = words_of_a_comb(size, edit rng)
   theme = rng.sample(members, rng.between(0, size))
   filled = counted(strangers + members, size, theme, seed)
   expect filled.answers.size == size and has_all(filled, members)
+}
+
+test "whichever of a comb's words are the theme, a comb of its size is found" (
+  seed: u32,
+  size: CombSize,
+  stranger_count: StrangerCount,
+) {
+  expect_comb_is_found(seed, size, stranger_count)
+}
+
+test "theme words aren't always placed first, since that can shut out the rest" {
+  expect_comb_is_found(seed: 1961369579, size: 4, stranger_count: 0)
+
+  entries = ["xabcde", "xfgxhi", "xjkxlm", "xnopqr"].map(entry)
+  expect counted(entries, 4, [entries[0], entries[3]], seed: each(0..5)).answers.size == 4
 }
 
 test "a theme word that fits nowhere is the one that's named" {
