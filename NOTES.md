@@ -7,9 +7,9 @@ None.
 1. Every answer circles its own number, from some cell, one way or the other.
 2. Neighboring answers agree in every shared cell.
 3. No word is used twice.
-4. Once the clues are answered, there is only one way to enter them. Readings that put the same letters in the same cells, as with BANANA, are one way, and the key shows one of them.
-5. Every starter letter is needed: without it there would be a second way. That's what "just enough" means, so they needn't be the fewest possible.
-6. Apart from the editor's title and clues, the puzzle gives away nothing but its starters, and the key is the solution of that same puzzle.
+4. Once the clues are answered, there is only one way to enter them that keeps the puzzle's starters and follows its arrows. Readings that put the same letters in the same cells, as with BANANA, are one way, and the key shows one of them.
+5. Every starter letter is needed: without it there would be a second way, even for a solver who follows the arrows. That's what "just enough" means, so they needn't be the fewest possible.
+6. Apart from the editor's title and clues, the puzzle gives away nothing but its starters and arrows, and the key is the solution of that same puzzle.
 7. The comb is one piece, so no answer stands alone.
 8. No two clues on a sheet are the same.
 9. The editor is warned of every answer that the title or a printed clue gives away, and of nothing else.
@@ -17,6 +17,8 @@ None.
 11. A puzzle has every theme word, no avoided word unless it's a theme word, and just the number of answers that was asked for.
 12. answers.txt gives exactly the answers and clues of the puzzle beside it, and never lies beside another.
 13. The same words, options and seed give the same comb, whatever the clues are. Avoiding a word gives the comb that commenting out its line would.
+14. Just the answers that `--arrows` names have an arrow on the puzzle, and each is the same as in the key.
+15. `--arrows` never changes which answers are in the comb, their numbers, or where their letters lie.
 
 ## Other rules
 - A word is six letters of any alphabet, and is shown in capitals. É is one letter, and doesn't match E. ß is one letter, shown as ẞ. A printer's ligature, such as ﬂ, counts as the letters that it joins, but a digraph that's typed as one character, such as the Dutch Ĳ, fills one cell. Look-alikes from two alphabets, such as a Latin and a Cyrillic A, are different letters. Spaces, hyphens, digits and invisible letters are refused.
@@ -38,6 +40,8 @@ None.
 - With `--rows`, a failure says whether the words can't fill the shape or the search gave up. The search is limited by a count of steps and not by the clock.
 - Rows are centered. Where the grid doesn't allow that, as in 3,3,3, they're staggered.
 - A tight comb often needs no starter letters, and then it gets none.
+- The starters are chosen afresh for the arrows, so `--arrows` may remove some and move others, on the puzzle and in the key's bold letters.
+- A number for `--arrows` is written in the digits 0 to 9, with no sign, and may begin with zeros. However large it is, it's a number past the comb's last and not a bad option. An empty one, as in `1,,2`, is a bad option.
 - Answers are numbered in reading order.
 - Holes and narrow inlets of the comb are drawn as dark cells, some with a bee, and take no letter.
 - The page is 800 pixels wide, or wider if the comb needs it, and as long as its clues.
