@@ -3,8 +3,9 @@
 // A position on the page or the grid.
 pub type Spot = (Int, Int)
 
-// An answer, and the six cells around its number, in order.
-pub data Circle { word: List<Char>, cells: List<Spot> }
+// An answer, and the six cells around its number, in order. `arrow` has those cells from the one
+// beside its dot onward, if the puzzle shows how it runs.
+pub data Circle { word: List<Char>, cells: List<Spot>, arrow: List<Spot>? = none }
 
 // Every different way to fill the cells, given these letters.
 pub fn ways_to_enter(circles: [Circle], given: Map<Spot, Char>) -> List<Map<Spot, Char>> {
@@ -12,11 +13,12 @@ pub fn ways_to_enter(circles: [Circle], given: Map<Spot, Char>) -> List<Map<Spot
   var tried = List<Map<Spot, Char>>(), ways = List<Map<Spot, Char>>()
   for start in 0..6 {
     for step in [1, 5] {
+      path = List.filled_by(6, at => circle.cells[(start + step * at) % 6])
+      if circle.arrow is some(shown) and path != shown { continue }
+
       var letters = given, is_consistent = true
       for at, letter in circle.word {
-        if letters.get_or_insert(circle.cells[(start + step * at) % 6], letter) != letter {
-          is_consistent = false
-        }
+        if letters.get_or_insert(path[at], letter) != letter { is_consistent = false }
       }
 
       if is_consistent and not tried.has(letters) {

@@ -10,8 +10,8 @@ import ./shape { Shape }
 import ./six
 import ./words { Entry }
 
-fn puzzle_of(answers: [Answer]) -> Puzzle {
-  Puzzle(Comb.of(answers) else panic("the test's answers agree"))
+fn puzzle_of(answers: [Answer], arrows: [Int] = []) -> Puzzle {
+  Puzzle(Comb.of(answers) else panic("the test's answers agree"), Set.of(arrows))
 }
 
 fn circles_and_key(puzzle: Puzzle) -> (List<Circle>, Map<Spot, Char>) {
@@ -19,7 +19,10 @@ fn circles_and_key(puzzle: Puzzle) -> (List<Circle>, Map<Spot, Char>) {
   for at, answer in puzzle.comb.answers {
     cells = answer.site.cells().map(cell => (cell.x, cell.y))
     for side, cell in cells { key[cell] = puzzle.comb.key[at][side] }
-    circles.push(Circle { word: answer.entry.word.map(letter => letter), cells })
+    step = if answer.placement.is_clockwise { 1 } else { 5 }
+    path = List.filled_by(6, done => cells[(answer.placement.start + step * done) % 6])
+    arrow = if puzzle.arrows.has(at + 1) { path } else { none }
+    circles.push(Circle { word: answer.entry.word.map(letter => letter), cells, arrow })
   }
 
   (circles, key)
@@ -59,6 +62,21 @@ test "words that hold each other in place get no starters" {
   expect_fair(puzzle)
 }
 
+test "a lone word with an arrow needs no starter" {
+  puzzle = puzzle_of([clockwise(each("nectar", "banana"), 0, 0, start: each(0..6))], arrows: [1])
+  expect puzzle.starters.is_empty()
+  expect_fair(puzzle)
+}
+
+// They share only N, so an arrow on either leaves the other just its direction to choose.
+test "an arrow spares the starters that it makes needless, and no others" {
+  pair = [clockwise("nectar", 0, 0, start: 0), clockwise("unfold", 1, 0, start: 2)]
+  (arrows, needed): (List<Int>, Int) = each(([], 2), ([1], 1), ([2], 1), ([1, 2], 0))
+  puzzle = puzzle_of(pair, arrows)
+  expect puzzle.starters.size == needed
+  expect_fair(puzzle)
+}
+
 // So few letters make for many ambiguities, and for words that repeat themselves.
 type LetterCount = Int where 2 <= it <= 5
 
@@ -81,17 +99,19 @@ test "answers in one piece make a puzzle that the model finds fair" (
   filled = Comb.of(answers)
   expect (filled is not none) == samples.is_one_piece(answers)
   whole = filled else return
-  expect_fair(Puzzle(whole))
+  arrows = each(Arrows(), samples.some_numbers(answers.size, edit rng))
+  expect_fair(Puzzle(whole, arrows))
 
   // Only a very tangled comb uses up its rounds, and the proof doesn't say that what follows ends.
-  for rounds in 0..=1 { expect_fair(Puzzle(whole, rounds)) }
+  for rounds in 0..=1 { expect_fair(Puzzle(whole, arrows, rounds)) }
 }
 
 // With no effort the comb is loose, and so has more ambiguities than usual.
 test "with real words, no other choice of cells would need fewer starters" (seed: u32) {
   var rng = random.new(seed)
   entries = rng.sample(words.parse_list(samples.bank_list), rng.between(1, 6))
-  puzzle = Puzzle(grow.grow_comb(entries, edit rng, effort: 0) catch grow.LeftOver(_) { return })
+  filled = grow.grow_comb(entries, edit rng, effort: 0) catch grow.LeftOver(_) { return }
+  puzzle = Puzzle(filled, each(Arrows(), samples.some_numbers(entries.size, edit rng)))
   expect_fair(puzzle)
 
   (circles, key) = circles_and_key(puzzle)
@@ -106,5 +126,6 @@ test "starters are found for a wide comb with many loose answers" {
   })
 
   outline = Shape.read("40,10,10") else panic("the test's shape is valid")
-  expect not Puzzle(fill.fill_comb(entries, outline, edit rng)).starters.is_empty()
+  filled = fill.fill_comb(entries, outline, edit rng)
+  expect not Puzzle(filled, each(Arrows(), Set.of([1, 20, 60]))).starters.is_empty()
 }

@@ -39,6 +39,11 @@ pub fn block_of_answers(columns: Int, rows: Int, edit rng: Rng) -> List<Answer> 
   })
 }
 
+// At least one of the numbers from 1 to `last`.
+pub fn some_numbers(last: Int, edit rng: Rng) -> Set<Int> {
+  Set.of(rng.sample(List.filled_by(last, at => at + 1), rng.between(1, last)))
+}
+
 pub fn is_one_piece(answers: [Answer]) -> Bool {
   var reached = Set.of(answers[0].site.cells())
   for _ in answers {
