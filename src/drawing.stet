@@ -52,9 +52,19 @@ pub fn draw_comb(made: Puzzle, sheet: Sheet) -> Drawing {
   // Each letter that's drawn is the solution's, in its own cell.
   claim before letter(cell, shown, _) { is_in_key(made.comb, cell, shown) }
 
-  // The puzzle has no letter but its starters, and no arrow.
+  // The puzzle has no letter but its starters.
   claim before letter(cell, _, _) { sheet is :key or made.starters.has(cell) }
-  claim before arrow(_) { sheet is :key }
+
+  // The key has every answer's arrow, and the puzzle has just those that were chosen for it.
+  claim before arrow(drawn) {
+    any at in 0..made.comb.answers.size {
+      drawn == made.comb.answers[at] and (sheet is :key or made.arrows.has(at + 1))
+    }
+  }
+
+  claim every at in 0..made.comb.answers.size {
+    if sheet is :key or made.arrows.has(at + 1) { arrow(made.comb.answers[at]) called }
+  }
 
   // No starter is left out, and the key has a letter in every cell.
   claim every answer in made.comb.answers {
@@ -82,7 +92,7 @@ pub fn draw_comb(made: Puzzle, sheet: Sheet) -> Drawing {
 
   for at, answer in answers {
     parts.push(number_cell(answer.site.center(), at + 1))
-    if sheet is :key { parts.push(arrow(answer)) }
+    if sheet is :key or made.arrows.has(at + 1) { parts.push(arrow(answer)) }
   }
 
   (left, right) = extent(cells.map(cell => point_of(cell).x), half_width + border)

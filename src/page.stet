@@ -51,8 +51,15 @@ fn note(made: Puzzle, sheet: Sheet) -> Text {
     else => "With the {made.starters.size} letters given, the answers fit in just one way."
   }
 
+  arrows = if made.arrows.is_empty() {
+    ""
+  } else {
+    "An answer with an arrow begins in the cell beside its dot, and follows the arrow.\n"
+  }
+
   "Write each six-letter answer in the six cells around its number.\n"
     + "It may begin in any of them, and run clockwise or counterclockwise.\n"
+    + arrows
     + starters
 }
 

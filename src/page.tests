@@ -17,11 +17,11 @@ fn lone_puzzle(clue: Str) -> Puzzle {
 }
 
 // Proofreads both sheets for these answers, and returns the puzzle's.
-fn proofread_puzzle(answers: [Answer]) -> Printout {
-  made = Puzzle(Comb.of(answers) else panic("the test's answers agree"))
+fn proofread_puzzle(answers: [Answer], arrows: [Int] = []) -> Printout {
+  made = Puzzle(Comb.of(answers) else panic("the test's answers agree"), Set.of(arrows))
   (puzzle_svg, key_svg) = (render(made, :puzzle, "May"), render(made, :key, "May"))
   list = answers.map(answer => "{words.text_of(answer.entry.word)} {answer.entry.clue}").join("\n")
-  expect proofread.solve(list, puzzle_svg, key_svg).size == answers.size
+  expect proofread.solve(list, puzzle_svg, key_svg, arrows).size == answers.size
   printout.read(puzzle_svg)
 }
 
@@ -49,6 +49,19 @@ test "the key's dot and arrow show each of the twelve placements" {
   var answer = clockwise("nectar", 0, 0, start: each(0..6))
   answer.placement.is_clockwise = each(true, false)
   _ = proofread_puzzle([answer])
+}
+
+// BANANA has two readings for each ring, and both sheets have to show the same one.
+test "an arrow on the puzzle is the key's, in each of the twelve placements" {
+  var answer = clockwise(each("nectar", "banana"), 0, 0, start: each(0..6))
+  answer.placement.is_clockwise = each(true, false)
+  expect proofread_puzzle([answer], arrows: [1]).letters().is_empty()
+}
+
+test "just the chosen answers have an arrow on the puzzle" {
+  var rng = random.new(1)
+  arrows: List<Int> = each([1], [4], [2, 3], [1, 2, 3, 4])
+  _ = proofread_puzzle(samples.block_of_answers(4, 1, edit rng), arrows)
 }
 
 // The last has numbers of three digits. It is narrow because the model is very slow on wide blocks.
@@ -174,5 +187,19 @@ test "with no starters, the puzzle's file is the same whatever its answers are" 
   if first.starters.is_empty() and second.starters.is_empty() {
     expect render(first, :puzzle, "May") == render(second, :puzzle, "May")
     expect render(first, :key, "May") != render(second, :key, "May")
+  }
+}
+
+test "an arrow gives away nothing but where its own answer begins and how it runs" (seed: u32) {
+  var rng = random.new(seed)
+  (first, second) = (random_puzzle(edit rng).comb, random_puzzle(edit rng).comb)
+  var arrows = puzzle.Arrows()
+  for at, answer in first.answers {
+    if answer.placement == second.answers[at].placement { arrows.add(at + 1) }
+  }
+
+  (one, other) = (Puzzle(first, arrows), Puzzle(second, arrows))
+  if one.starters.is_empty() and other.starters.is_empty() {
+    expect render(one, :puzzle, "May") == render(other, :puzzle, "May")
   }
 }

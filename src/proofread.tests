@@ -4,7 +4,7 @@ import ./legibility { expect_legible }
 import ./model { Circle }
 import ./printout { Printout, Tile }
 
-// Puts a number's cells in the order that the key says to read them: from the one beside the dot,
+// Puts a number's cells in the order that its arrow says to read them: from the one beside the dot,
 // and onward as the arrow points.
 fn follow_arrow(number: Tile, cells: [Tile]) -> List<Tile> {
   [dot, shaft, head] = number.contents.filter(mark => mark.tag != "text")[..]
@@ -35,9 +35,9 @@ fn follow_arrow(number: Tile, cells: [Tile]) -> List<Tile> {
 }
 
 // The lines that tell the reader what to do have to be true of this puzzle.
-fn expect_true_notes(puzzle: Printout, key: Printout) {
+fn expect_true_notes(puzzle: Printout, key: Printout, has_arrows: Bool) {
   given = puzzle.letters().size
-  expect puzzle.notes() == [
+  var expected: List<Text> = [
     "Write each six-letter answer in the six cells around its number.",
     "It may begin in any of them, and run clockwise or counterclockwise.",
     match given {
@@ -47,17 +47,25 @@ fn expect_true_notes(puzzle: Printout, key: Printout) {
     },
   ]
 
+  if has_arrows {
+    expected.insert(
+      2,
+      "An answer with an arrow begins in the cell beside its dot, and follows the arrow.",
+    )
+  }
+
+  expect puzzle.notes() == expected
   expect key.notes()
     == ["Solution", "Each answer begins in the cell beside its dot, and follows the arrow."]
 }
 
 // Answers the clues from the editor's list, solves the puzzle, and compares that with the key.
-// Returns the answers.
-pub fn solve(list: Str, puzzle_svg: Str, key_svg: Str) -> List<Text> {
+// Just the numbers in `arrows` have to have an arrow on the puzzle. Returns the answers.
+pub fn solve(list: Str, puzzle_svg: Str, key_svg: Str, arrows: [Int] = []) -> List<Text> {
   (puzzle, key) = (printout.read(puzzle_svg), printout.read(key_svg))
   expect_legible(puzzle)
   expect_legible(key)
-  expect_true_notes(puzzle, key)
+  expect_true_notes(puzzle, key, has_arrows: not arrows.is_empty())
   expect puzzle.tiles.map(tile => tile.spot) == key.tiles.map(tile => tile.spot)
   (numbers, key_numbers) = (puzzle.numbered(), key.numbered())
   (clues, key_clues) = (puzzle.clues(), key.clues())
@@ -72,12 +80,21 @@ pub fn solve(list: Str, puzzle_svg: Str, key_svg: Str) -> List<Text> {
     expect key_clues[at].text() == "{answer} – {clue.text()}"
 
     cells = key.around(key_numbers[at])
-    expect cells.size == 6 and numbers[at].contents.size == 1
-    expect follow_arrow(key_numbers[at], cells).map(cell => cell.text()).join("") == answer
+    expect cells.size == 6
+    path = follow_arrow(key_numbers[at], cells)
+    expect path.map(cell => cell.text()).join("") == answer
 
     spots = puzzle.around(numbers[at]).map(cell => cell.spot)
     expect spots == cells.map(cell => cell.spot)
-    circles.push(Circle { word: answer.char_list(), cells: spots })
+    var circle = Circle { word: answer.char_list(), cells: spots }
+    if arrows.has(at + 1) {
+      circle.arrow = follow_arrow(numbers[at], puzzle.around(numbers[at])).map(cell => cell.spot)
+      expect circle.arrow == path.map(cell => cell.spot)
+    } else {
+      expect numbers[at].contents.size == 1
+    }
+
+    circles.push(circle)
     answers.push(answer)
   }
 
