@@ -3,6 +3,7 @@ import cli
 import file_changes
 import io
 import random
+import ./clue_numbers { ClueNumbers }
 import ./comb { Comb }
 import ./fill
 import ./giveaways { Giveaway }
@@ -22,6 +23,7 @@ data Options {
   count: Count?,  // pick this many words for an irregular comb
   themes: List<Theme>,  // words that must be in the comb, even if they're avoided
   avoid: List<cli.File>,  // keep out the first word of each line, as in an earlier answers.txt
+  arrows: List<ClueNumbers>,  // show on the puzzle where these answers begin, and how they run
   title: Text = "Words Around the Honeycomb",  // the heading of both pages
   seed: Int = 1,  // another number gives another puzzle
 } where rows is none or count is none, "--rows and --count can't be given together"
@@ -29,7 +31,11 @@ data Options {
 type Count = Int where it >= 1
 
 Options is cli.Cli {
-  list as "WORDS", folder as "FOLDER", themes as "--theme WORD,WORD", avoid as "--avoid FILE"
+  list as "WORDS",
+  folder as "FOLDER",
+  themes as "--theme WORD,WORD",
+  avoid as "--avoid FILE",
+  arrows as "--arrows N,N"
 }
 
 fn Options.theme_words(self) -> Set<Word> {
@@ -57,7 +63,7 @@ spec fn is_kept_out(word: Word, avoided: Set<Word>, options: Options) -> Bool {
 fn run(options: Options) {
   // What goes to be saved is one puzzle, its own key and its own answers, each in its place.
   claim before save(_, puzzle_svg, key_svg, answers_txt) {
-    any Puzzle.new(_, _) returned made {
+    any Puzzle.new(_, _, _) returned made {
       page.render(made: made, sheet: :puzzle) returned puzzle_svg
         and page.render(made: made, sheet: :key) returned key_svg
         and answers_txt == record_of(made.comb)
@@ -137,7 +143,8 @@ fn run(options: Options) {
     grow.grow_comb(entries, edit rng)
   }
 
-  made = Puzzle(filled)
+  arrows = clue_numbers.up_to(filled.answers.size, options.arrows.flat_map(given => given.numbers))
+  made = Puzzle(filled, arrows)
   save(
     folder,
     page.render(made, :puzzle, options.title),
@@ -218,7 +225,8 @@ fn save(path: Path, puzzle_svg: Str, key_svg: Str, answers_txt: Str) {
 fn summary(made: Puzzle) -> Text {
   answers = made.comb.answers.size.with_noun("answer", "answers")
   starters = made.starters.size.with_noun("starter letter", "starter letters")
-  "{answers}, {starters}"
+  if made.arrows.is_empty() { return "{answers}, {starters}" }
+  "{answers}, {starters}, {made.arrows.size.with_noun("arrow", "arrows")}"
 }
 
 // `list_note` follows the number of words in the list.
@@ -264,6 +272,7 @@ fn main() -> u8 {
       )
       fill.FillError(error) => report(1, [explain(error, list_note)])
       grow.CountError(error) => report(1, explain_count(error, list_note))
+      clue_numbers.NoSuchAnswer(error) => report(1, [error.message()])
       SavedOver(clash) => report(2, ["{clash.output} would be saved over {clash.input}"])
       io.Error(error) => report(2, ["{error}"])
     }
