@@ -33,6 +33,15 @@ pub fn NoSuchAnswer.message(self) -> Text {
 
 // The numbers, once each, for a comb whose last answer is `last`.
 pub fn up_to(last: Size, named: [Nat]) -> Set<Int> {
+  // No number is dropped or added, and it fails just when one is past the last.
+  claim if succeeds {
+    every number: Int {
+      result.has(number) == any given in named { given.value() == number }
+    }
+  }
+
+  claim fails == any given in named { given.value() > last }
+
   var found = Set<Int>(), highest = Nat.zero()
   for number in named {
     if number.compare(highest) > 0 { highest = number }

@@ -56,6 +56,12 @@ spec fn is_theme_word(word: Word, options: Options) -> Bool {
   any given in options.themes { given.words.has(word) }
 }
 
+spec fn is_named_for_arrow(number: Int, options: Options) -> Bool {
+  any given in options.arrows {
+    any named in given.numbers { named.value() == number }
+  }
+}
+
 spec fn is_kept_out(word: Word, avoided: Set<Word>, options: Options) -> Bool {
   avoided.has(word) and not is_theme_word(word, options)
 }
@@ -99,6 +105,13 @@ fn run(options: Options) {
   claim before page.render(made, _, _) {
     (if options.rows is some(outline) { made.comb.answers.size == outline.size() })
       and (if options.count is some(count) { made.comb.answers.size == count })
+  }
+
+  // It has an arrow for each number that `--arrows` names, and no other.
+  claim before page.render(made, _, _) {
+    every number: Int {
+      made.arrows.has(number) == is_named_for_arrow(number, options)
+    }
   }
 
   // No two clues on a sheet are the same, so a reader can tell which word goes with each number.
