@@ -35,6 +35,8 @@ expect_answers 100 --rows 10,10,10,10,10,10,10,10,10,10
 make_list ab 64 > list
 expect_answers 64
 expect_answers 40 --rows 40
+expect_answers 64 --arrows 1,32,64
+expect_answers 40 --rows 40 --arrows 20
 
 # Each of these clues gives away its own answer, and no other. slow/largest.sh passes a larger size.
 size=${1:-3000}
@@ -42,6 +44,13 @@ make_list etaoinsrhldc "$size" | awk '{ print $0, "is for", $1 }' > list
 expect_answers "$size" > summary
 awk '{ print "warning: the clue on line", NR, "gives away", toupper($1) }' list > expected
 tail -n +2 summary | cmp - expected
+
+# With an arrow on every answer, the comb is the same and needs no starter.
+mv out/answers.txt without_arrows
+expect_answers "$size" --arrows "$(seq -s , "$size")" > summary
+grep -q '^\([0-9,]*\) answers, 0 starter letters, \1 arrows$' summary
+test "$(grep -c "class='arrow'" out/puzzle.svg)" = "$size"
+cmp out/answers.txt without_arrows
 
 # Half of the list is avoided, and a tenth of it is the theme, which is taken from that half.
 head -n $((size / 2)) list > avoided

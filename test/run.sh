@@ -16,6 +16,12 @@ grep -q 'Bees &amp; Quiz' hexagon/puzzle.svg
 test "$(cat hive/puzzle.svg hive/key.svg | cksum)" = '510020407 51341'
 test "$(cat hexagon/puzzle.svg hexagon/key.svg | cksum)" = '186262641 44015'
 
+# The arrows in README.md. This comb has no starter, so its key is just as it was without them.
+"$PROGRAM" "$examples/bank.txt" easy --rows 3,4,5,4,3 --title 'Bees & Quiz' --arrows 1,10 > summary
+grep -qx '19 answers, 0 starter letters, 2 arrows' summary
+test "$(grep -c "class='arrow'" easy/puzzle.svg)" = 2
+cmp easy/key.svg hexagon/key.svg
+
 # The two months in README.md, and a third.
 "$PROGRAM" "$examples/bank.txt" june --rows 3,4,5,4,3 > summary
 "$PROGRAM" "$examples/bank.txt" july --rows 3,4,5,4,3 --theme apiary,waggle \
