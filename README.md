@@ -35,27 +35,36 @@ After most other Junes, no hexagon of the words that are left holds those two, a
 - `--seed` picks another puzzle. The same words in the same order, with the same options and seed, give the same comb, so you can mend a clue and run it again.
 - `--title` is the heading of both pages.
 
+## An easier month
+`--arrows` takes clue numbers, and gives each the dot and arrow that it has in the key. The puzzle's instructions then say what an arrow means:
+
+    out/honeycomb examples/bank.txt tmp/easy --rows 3,4,5,4,3 --arrows 1,10
+    19 answers, 0 starter letters, 2 arrows
+
+The answers, their numbers and their letters are the same with it as without, so you can read the key first and then choose. The starter letters may change, since one that the arrows make needless isn't given. A second `--arrows` adds to the first.
+
 ## Warnings and failures
 If the title or a printed clue spells out one of the comb's answers, the puzzle is still made as written, and the exit code is 0. A line for each giveaway follows the summary on standard output:
 
     warning: the title gives away POLLEN
     warning: the clue on line 4 gives away KEEPER
 
-A comb of 20 words takes under a second, and one of 20,000 about ten. A search for `--rows` takes about ten seconds to give up, and longer with dozens of theme words. The exit code is 1 if the list or a file to avoid has a mistake, a theme word isn't in the list, or no comb was found. It's 2 for a bad option, a file that can't be read or saved, or an input that would be saved over. It's 101 if the files were saved but the summary couldn't be printed.
+A comb of 20 words takes under a second, and one of 20,000 about ten. A search for `--rows` takes about ten seconds to give up, and longer with dozens of theme words. The exit code is 1 if the list or a file to avoid has a mistake, a theme word isn't in the list, no comb was found, or `--arrows` names a number past the comb's last. It's 2 for a bad option, a file that can't be read or saved, or an input that would be saved over. It's 101 if the files were saved but the summary couldn't be printed.
 
 ## How sure it is
 **Proved,** for every puzzle that's made:
-- Once the clues are answered, exactly one set of letters fits the comb and its starters.
-- Every starter letter is needed: without it, a second set would fit.
+- Once the clues are answered, exactly one set of letters fits the comb, its starters and its arrows.
+- Every starter letter is needed: without it, a second set would fit, even with the arrows.
 - On the grid, a number's cells are the six hexagons that touch it, in clockwise order. A letter never lands on a number, and two answers share at most one cell.
 - Every answer is one of the words that were read from the list, with its own clue. Answers are numbered in reading order.
 - No answer is a word that was read from a file to avoid, unless it's a theme word. Every such file is read.
 - No two clues on a sheet are the same, once their letters are put in the form that words are compared in.
 - The summary is followed by a warning for every answer of the comb that its title or one of its clues spells out in that form, and for nothing else. Neither is printed unless the save succeeded.
-- The letters chosen for the puzzle's picture are its starters, all of them and no others, and it gets no arrow. Those chosen for the key's are the solution, in every cell.
+- The letters chosen for the puzzle's picture are its starters, all of them and no others. Those chosen for the key's are the solution, in every cell.
+- The answers chosen for an arrow on the puzzle are those whose numbers were read from `--arrows`, all of them and no others. In the key, every answer is. No puzzle is made if one of those numbers is past the comb's last.
 - The two pictures and the answers.txt that go to be saved are made from the same puzzle, and none takes another's place.
 
-Apart from the rule on repeated clues, the proofs begin once the words have been read from the list, the files to avoid and `--theme`. They stop at which letter is chosen for which cell of the grid, and say nothing of the SVG that draws it, the rest of the page, or saving. Nor do they say that a search ends or finds a comb. The search for starters has no limit, so a very ambiguous comb could take a long time.
+Apart from the rule on repeated clues, the proofs begin once the words have been read from the list, the files to avoid and `--theme`, and the numbers from `--arrows`. They stop at which letter is chosen for which cell of the grid and which answers get an arrow, and say nothing of the SVG that draws it, the rest of the page, or saving. Nor do they say that a search ends or finds a comb. The search for starters has no limit, so a very ambiguous comb could take a long time.
 
 **Checked on every run,** by checks that are proved to let no bad comb through:
 - Every answer circles its own number, neighbors agree in every shared cell, no word is used twice, and the comb is one piece. This check is also proved to accept every comb that keeps those rules.
@@ -65,13 +74,14 @@ Apart from the rule on repeated clues, the proofs begin once the words have been
 **Only tested:**
 - That the form in which clues are compared ignores capitals, ligatures, the way an accent was typed, runs of spaces and characters that can't be seen, and nothing else. A word with one of those characters is refused.
 - The warnings' wording, line numbers and order, that none is repeated, and which marks count as an accent on an answer's last letter.
-- Reading the list, the files to avoid and `--theme`, finding a comb at all, naming the right words if none is found, and that `--rows` gives the shape that was asked for.
+- Reading the list, the files to avoid, `--theme` and `--arrows`, finding a comb at all, naming the right words if none is found, and that `--rows` gives the shape that was asked for.
 - That rows are only called impossible if no comb has every theme word. This is compared with a plain search, on combs of up to four answers.
 - That three theme words from the example bank usually fill 3,4,5,4,3, that ten fit a tight `--count 19`, and that avoiding a word is the same as commenting it out.
+- That `--arrows` changes no answer, number or letter of the key, that the highest number is named if it's past the last, and the summary's wording.
 - That the lines of answers.txt are the answers and clues that a reader finds on the sheet, in number order.
-- That the pictures show the puzzle that was proved. The tests work out where each mark of the SVG files lands on the page. They solve the puzzle with a separate plain solver, compare that with the key, and follow each of the key's arrows from its dot.
-- That the sheets can be read: nothing is off the page or on top of something else, no hole is left blank, cells can be told from wax in gray, and the instructions give the right number of starters. The tests use combs of up to 102 answers and lists of up to 10,000 clues, and estimate text by Arial's widths. They don't run a browser, and another font may be wider. In a key, numbers from 10,000 on can touch their arrows.
-- That the rest of the puzzle's file gives nothing away. With the same shape and clues, and no starters, it's the same file whatever the answers are.
+- That the pictures show the puzzle that was proved. The tests work out where each mark of the SVG files lands on the page. They solve the puzzle with a separate plain solver, compare that with the key, and follow each arrow from its dot. One on the puzzle has to lead through the same cells as the key's.
+- That the sheets can be read: nothing is off the page or on top of something else, no hole is left blank, cells can be told from wax in gray, and the instructions give the right number of starters and explain arrows just when there are some. The tests use combs of up to 102 answers and lists of up to 10,000 clues, and estimate text by Arial's widths. They don't run a browser, and another font may be wider. Numbers from 10,000 on can touch their arrows.
+- That the rest of the puzzle's file gives nothing away. With the same shape, clues and arrows, and no starters, it's the same file whatever the answers are.
 - That no other choice of cells would need fewer starters. This is tested on small combs of real words, and may not hold for a very ambiguous comb.
 - That the same list and options still give the same two pictures. Those of two examples are pinned.
 - That a failed run, or two at once, never leaves a key or answers.txt beside another puzzle, that a full disk leaves the three old files as they were, and that no input is saved over.
