@@ -663,15 +663,23 @@ test "a starter is given only if it's still needed with the arrows" with scenari
   )
 }
 
-test "--arrows changes no answer, number or letter, whatever the other options" (seed: u8)
-    with scenarios {
+table Choice | option: Str {
+  all_words  | ""
+  rows       | "--rows 2,1"
+  themed     | "--count 3 --theme waggle"
+  avoiding   | "--avoid old"
+}
+
+test "--arrows changes no answer, number or letter, whatever the other options" (
+  seed: u8,
+  choice: Choice,
+) with scenarios {
   set_time_limit(120s)
-  others = each("", "--rows 2,1", "--count 3 --theme waggle", "--avoid old")
   var rng = random.new(seed)
   arrows = samples.some_numbers(3, edit rng).keys()
   with_list(five_list, () => {
     write_file("old", "insect")
-    options = "--seed {seed} {others}"
+    options = "--seed {seed} {choice.option}"
     expect run_command("list plain {options}").exit_code == 0
     expect run_command(
       "list out {options} --arrows {arrows.map(number => "{number}").join(",")}"
