@@ -55,16 +55,22 @@ A comb of 20 words takes under a second, and one of 20,000 about ten. A search f
 **Proved,** for every puzzle that's made:
 - Once the clues are answered, exactly one set of letters fits the comb, its starters and its arrows.
 - Every starter letter is needed: without it, a second set would fit, even with the arrows.
-- On the grid, a number's cells are the six hexagons that touch it, in clockwise order. A letter never lands on a number, and two answers share at most one cell.
-- Every answer is one of the words that were read from the list, with its own clue. Answers are numbered in reading order.
-- No answer is a word that was read from a file to avoid, unless it's a theme word. Every such file is read.
-- No two clues on a sheet are the same, once their letters are put in the form that words are compared in.
-- The summary is followed by a warning for every answer of the comb that its title or one of its clues spells out in that form, and for nothing else. Neither is printed unless the save succeeded.
-- The letters chosen for the puzzle's picture are its starters, all of them and no others. Those chosen for the key's are the solution, in every cell.
-- The answers chosen for an arrow on the puzzle are those whose numbers were read from `--arrows`, all of them and no others. In the key, every answer is. No puzzle is made if one of those numbers is past the comb's last.
-- The two pictures and the answers.txt that go to be saved are made from the same puzzle, and none takes another's place.
+- A number's cells are the six hexagons that touch it, in clockwise order. A letter never lands on a number, and two answers share at most one cell.
+- Every answer is a word of the list, with its own clue. The answers are put in reading order.
+- Every file for `--avoid` is read, and none of its words is an answer, unless it's a theme word.
+- No two answers have the same clue.
+- You're warned of every answer that the title or one of the comb's clues spells out, and of nothing else. The summary and the warnings are printed only once the files are saved.
+- The puzzle gets all of its starters and no other letter. The key gets the solution's letter in every cell.
+- Just the answers that `--arrows` names get an arrow on the puzzle, and every answer gets one in the key. No puzzle is made if a number is past the comb's last.
+- The two pictures and answers.txt are made from the same puzzle.
 
-Apart from the rule on repeated clues, the proofs begin once the words have been read from the list, the files to avoid and `--theme`, and the numbers from `--arrows`. They stop at which letter is chosen for which cell of the grid and which answers get an arrow, and say nothing of the SVG that draws it, the rest of the page, or saving. Nor do they say that a search ends or finds a comb. The search for starters has no limit, so a very ambiguous comb could take a long time.
+The proofs cover what goes into the puzzle. These jobs around it are only tested:
+- Reading the words, clues and numbers from your files and options.
+- Deciding which differences to ignore, such as capitals, when looking for a repeated clue or a giveaway.
+- Drawing the pages: where each letter appears, the number on each answer and clue, and which way each arrow points.
+- Saving, including that the puzzle goes in puzzle.svg and the key in key.svg.
+
+It isn't proved that a search ends or finds a comb. The search for starters has no limit, so a very ambiguous comb could take a long time.
 
 **Checked on every run,** by checks that are proved to let no bad comb through:
 - Every answer circles its own number, neighbors agree in every shared cell, no word is used twice, and the comb is one piece. This check is also proved to accept every comb that keeps those rules.
@@ -72,7 +78,7 @@ Apart from the rule on repeated clues, the proofs begin once the words have been
 - With neither of those, the comb has every word that was read and isn't kept out, or else the run stops.
 
 **Only tested:**
-- That the form in which clues are compared ignores capitals, ligatures, the way an accent was typed, runs of spaces and characters that can't be seen, and nothing else. A word with one of those characters is refused.
+- That the search for repeated clues and giveaways ignores capitals, ligatures, the way an accent was typed, runs of spaces and characters that can't be seen, and nothing else. A word with one of those characters is refused.
 - The warnings' wording, line numbers and order, that none is repeated, and which marks count as an accent on an answer's last letter.
 - Reading the list, the files to avoid, `--theme` and `--arrows`, finding a comb at all, naming the right words if none is found, and that `--rows` gives the shape that was asked for.
 - That rows are only called impossible if no comb has every theme word. This is compared with a plain search, on combs of up to four answers.
