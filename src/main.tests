@@ -204,6 +204,29 @@ test "a repeated clue is named among the other mistakes" with scenarios {
   })
 }
 
+test "two clues that differ only in their kind of apostrophe are refused" with scenarios {
+  with_list("summer  Keeper's joy\nautumn  Keeper\u{2019}s joy\nnectar  Sweet drink\n", () => {
+    expect run_command("list out") == refusal(1, "line 2: AUTUMN has the same clue as line 1")
+  })
+}
+
+test "a word processor's quotes, dash and ellipsis don't make another clue" with scenarios {
+  list = "summer  The \"long\" days - and nights...\nnectar  Sweet drink\n"
+    + "autumn  the \u{201c}long\u{201d} days \u{2013} and nights\u{2026}\n"
+  with_list(list, () => {
+    expect run_command("list out --count 1")
+      == refusal(1, "line 3: AUTUMN has the same clue as line 1")
+  })
+}
+
+test "an accent or an apostrophe makes another clue, and each is printed as typed" with scenarios {
+  list = "summer  Keeper's rosé\nautumn  Keeper\u{2019}s rose\nnectar  Keepers rose\n"
+  with_list(list, () => {
+    expect run_command("list out") == CommandResult { stdout: "3 answers, 0 starter letters\n" }
+    expect solve_saved(list).size == 3
+  })
+}
+
 test "a question mark makes another clue" with scenarios {
   with_list("summer  Time of year\nautumn  Time of year?\nnectar  Sweet drink\n", () => {
     expect run_command("list out") == CommandResult { stdout: "3 answers, 0 starter letters\n" }
