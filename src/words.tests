@@ -1,3 +1,4 @@
+import random
 import ./samples
 
 fn read_back(text: Str) -> List<Text> {
@@ -151,6 +152,54 @@ test "two clues are the same whatever their capitals, ligatures, accents, spaces
         == (first.sense != second.sense)
     }
   }
+}
+
+// `seen` is the plain mark that a reader takes it for. The last few only look like one.
+table Punctuation | typed: Str | seen: Str {
+  apostrophe      | "'"        | "'"
+  left_single     | "\u{2018}" | "'"
+  right_single    | "\u{2019}" | "'"
+  quote           | "\""       | "\""
+  left_double     | "\u{201c}" | "\""
+  right_double    | "\u{201d}" | "\""
+  hyphen          | "-"        | "-"
+  true_hyphen     | "\u{2010}" | "-"
+  unbroken_hyphen | "\u{2011}" | "-"
+  figure_dash     | "\u{2012}" | "-"
+  en_dash         | "\u{2013}" | "-"
+  em_dash         | "\u{2014}" | "-"
+  bar             | "\u{2015}" | "-"
+  period          | "."        | "."
+  two_periods     | ".."       | ".."
+  ellipsis        | "\u{2026}" | "..."
+  backtick        | "`"        | "`"
+  prime           | "\u{2032}" | "\u{2032}"
+  low_double      | "\u{201e}" | "\u{201e}"
+  double_bar      | "\u{2016}" | "\u{2016}"
+  minus           | "\u{2212}" | "\u{2212}"
+  two_dot_leader  | "\u{2025}" | "\u{2025}"
+}
+
+// Each clue has one or two of the marks, and the list has them all, in any order.
+test "a clue is refused just if a reader sees the same marks in an earlier one" (seed: u32) {
+  var rng = random.new(seed), clues = List<List<Punctuation>>()
+  for first in Punctuation.all {
+    clues.push([first])
+    for second in Punctuation.all { clues.push([first, second]) }
+  }
+
+  rng.shuffle(edit clues)
+  var list = "", expected = List<Text>(), first_lines = Map<Text, Int>()
+  for at, marks in clues {
+    word = text_of(six.of(place => Char(u8(65 + at / 10.pow(place) % 10))))
+    list.add("{word} Bee{marks.map(mark => mark.typed).join("")}s\n")
+    first_line = first_lines.get_or_insert(marks.map(mark => mark.seen).join(""), at + 1)
+    if first_line != at + 1 {
+      expected.push("line {at + 1}: {word} has the same clue as line {first_line}")
+    }
+  }
+
+  expect complaints(list) == expected
 }
 
 type Written = nectar | pollen | meadow | clover | summer | bee
