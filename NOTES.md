@@ -11,7 +11,7 @@ None.
 5. Every starter letter is needed: without it there would be a second way, even for a solver who follows the arrows. That's what "just enough" means, so they needn't be the fewest possible.
 6. Apart from the editor's title and clues, the puzzle gives away nothing but its starters and arrows, and the key is the solution of that same puzzle.
 7. The comb is one piece, so no answer stands alone.
-8. No two clues on a sheet are the same.
+8. No two clues on a sheet are the same, compared as below.
 9. The editor is warned of every answer that the title or a printed clue gives away, and of nothing else.
 10. A list that's still accepted gives the same two pictures as before, for the same options.
 11. A puzzle has every theme word, no avoided word unless it's a theme word, and just the number of answers that was asked for.
@@ -26,7 +26,7 @@ None.
 - The word ends at the first space, so `yellow jacket` is YELLOW, and "jacket" begins its clue.
 - A line ends at any of Unicode's line breaks, such as a CR alone or a word processor's Shift-Return.
 - A list with a bad line, a missing clue, a repeated word or a repeated clue is refused whole, whatever the options, even if that line's word is avoided. Every such line is named once, in the list's order, and a repeat points to the first line that has it.
-- Letters in clues are compared as they are in words, characters that can't be seen are ignored, and a run of spaces counts as one. Any other difference, even a question mark, makes another clue.
+- Letters in clues are compared as they are in words, characters that can't be seen are ignored, a run of spaces counts as one, and so do the kinds of quote, dash and ellipsis that README.md lists. Any other difference, even a question mark, makes another clue.
 - The characters that can't be seen are those that Unicode calls ignorable, such as a soft hyphen or a zero-width space. They're still printed as they were typed.
 - A line that's refused for its word, or for having no clue, has its clue compared with no other. A line that's refused for a repeated clue still counts as using its word.
 - A text gives an answer away if the answer's six letters stand together in it, in order, compared as above. So "Beekeeper's" gives away KEEPER, but "keep erasing" doesn't. An accent on the sixth letter makes it another letter, even where Unicode has no one character for both.

@@ -9,7 +9,9 @@ Build the program with `stet release -o out/honeycomb`. Then write a list, in UT
     nectar  Sweet reward at the bottom of a flower
     pollen  Gold dust carried home in leg baskets
 
-A list that repeats a word or a clue is refused. Reading it has three limits:
+A list that repeats a word or a clue is refused. When clues are compared, ' ‘ ’ count as one mark, " “ ” as another, and the hyphen and the dashes from U+2010 to U+2015 as a third. An ellipsis (…) counts as three periods. Other look-alikes count as different. Clues are printed as you typed them.
+
+Reading the list has three limits:
 - The word ends at the first space, so `yellow jacket` is YELLOW.
 - Any line break ends a line, even a Shift-Return inside a clue.
 - Capitals follow Unicode's general rule, so type Turkish or Greek words in capitals.
@@ -78,7 +80,7 @@ It isn't proved that a search ends or finds a comb. The search for starters has 
 - With neither of those, the comb has every word that was read and isn't kept out, or else the run stops.
 
 **Only tested:**
-- That the search for repeated clues and giveaways ignores capitals, ligatures, the way an accent was typed, runs of spaces and characters that can't be seen, and nothing else. A word with one of those characters is refused.
+- That the search for repeated clues and giveaways ignores capitals, ligatures, the way an accent was typed, runs of spaces, the kinds of quote, dash and ellipsis above, and characters that can't be seen, and nothing else. A word with one of those characters is refused.
 - The warnings' wording, line numbers and order, that none is repeated, and which marks count as an accent on an answer's last letter.
 - Reading the list, the files to avoid, `--theme` and `--arrows`, finding a comb at all, naming the right words if none is found, and that `--rows` gives the shape that was asked for.
 - That rows are only called impossible if no comb has every theme word. This is compared with a plain search, on combs of up to four answers.

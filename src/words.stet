@@ -44,12 +44,19 @@ pub fn parse_word(written: Str) -> Word? {
   six.of(at => letters[at])
 }
 
-// The form in which clues and titles are compared. What can't be seen goes first, since it may
-// stand between two spaces, or between a letter and its accent.
+// The form in which clues and titles are compared, with a keyboard's quotes, hyphens and periods
+// for a printer's. What can't be seen goes first, since it may stand between two spaces, or between
+// a letter and its accent.
 pub fn plain_form(written: Str) -> List<Char> {
   var seen = ""
   for c in written.chars {
-    if not unicode.is_default_ignorable(c) { seen.push_char(c) }
+    match c {
+      '\u{2018}' | '\u{2019}' => seen.add("'")
+      '\u{201c}' | '\u{201d}' => seen.add("\"")
+      '\u{2010}'..='\u{2015}' => seen.add("-")
+      '\u{2026}' => seen.add("...")
+      else => if not unicode.is_default_ignorable(c) { seen.push_char(c) }
+    }
   }
 
   in_capitals(unicode.words(seen).join(" "))
