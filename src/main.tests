@@ -56,6 +56,18 @@ test "a reader can solve the saved puzzle, and gets the saved key" with scenario
   })
 }
 
+const accent_note = "Keep the accents: a letter with an accent is a different letter."
+
+test "the puzzle says that accents count, just before the last line of its instructions"
+    with scenarios {
+  with_list("entrée  Door of the hive\nnectar  Sweet drink\n", () => {
+    expect run_command("list out") == CommandResult { stdout: "2 answers, 2 starter letters\n" }
+    expect printout.read(saved("out/puzzle.svg")).notes()[2..]
+      == [accent_note, "With the 2 letters given, the answers fit in just one way."]
+    expect not saved("out/key.svg").contains("accent")
+  })
+}
+
 test "--rows picks words for a regular comb" with scenarios {
   with_list(bank_list, () => {
     expect run_command("list out --rows 3,4,3 --seed {each(1..=3)}").exit_code == 0
