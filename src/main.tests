@@ -68,6 +68,48 @@ test "the puzzle says that accents count, just before the last line of its instr
   })
 }
 
+table Letter  | typed: Str | has_accent: Bool {
+  plain       | "e"        | false
+  acute       | "é"        | true
+  loose_acute | "e\u{301}" | true
+  tilde       | "ñ"        | true
+  dotted      | "İ"        | true
+  two_accents | "ệ"        | true
+  greek       | "ά"        | true
+  cyrillic    | "й"        | true
+  kana        | "が"       | true
+  slashed     | "ø"        | false
+  sharp_s     | "ẞ"        | false
+  digraph     | "Ĳ"        | false
+  // Unicode can split these two, but neither has a nonspacing mark.
+  hangul      | "한"       | false
+  tamil       | "ஔ"        | false
+}
+
+type Place = Int where 0 <= it <= 5
+
+test "the puzzle speaks of accents just if one of its own answers has one" (
+  letters: [Letter; 3],
+  place: Place,
+  rows: Rows,
+  has_arrow: Bool,
+  seed: u8,
+) with scenarios {
+  set_time_limit(120s)
+  var list = ""
+  for at, stem in ["abcdf", "abcgh", "abcjk"] {
+    list.add("{stem[..place]}{letters[at].typed}{stem[place..]}  Café {at}\n")
+  }
+
+  with_list(list, () => {
+    (option, arrows): (Str, List<Int>) = if has_arrow { ("--arrows 1", [1]) } else { ("", []) }
+    expect run_command("list out --title Été --seed {seed} {rows.option} {option}").exit_code == 0
+    _ = solve_saved(list, arrows)
+    expect saved("out/puzzle.svg").contains(accent_note)
+      == [0, 1, 2].any(at => letters[at].has_accent and saved("out/answers.txt").contains("{at}"))
+  })
+}
+
 test "--rows picks words for a regular comb" with scenarios {
   with_list(bank_list, () => {
     expect run_command("list out --rows 3,4,3 --seed {each(1..=3)}").exit_code == 0

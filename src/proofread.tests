@@ -1,5 +1,6 @@
 // Solves the saved pictures as a reader would, by where things are on the page. It calls nothing of
 // the program's.
+import unicode
 import ./legibility { expect_legible }
 import ./model { Circle }
 import ./printout { Printout, Tile }
@@ -54,6 +55,14 @@ fn expect_true_notes(puzzle: Printout, key: Printout, has_arrows: Bool) {
     )
   }
 
+  solution = unicode.nfd(key.tiles.map(tile => tile.text()).join(""))
+  if solution.chars.any(c => unicode.category(c) is :nonspacing_mark) {
+    expected.insert(
+      expected.size - 1,
+      "Keep the accents: a letter with an accent is a different letter.",
+    )
+  }
+
   expect puzzle.notes() == expected
   expect key.notes()
     == ["Solution", "Each answer begins in the cell beside its dot, and follows the arrow."]
@@ -73,9 +82,9 @@ pub fn solve(list: Str, puzzle_svg: Str, key_svg: Str, arrows: [Int] = []) -> Li
 
   var circles = List<Circle>(), answers = List<Text>()
   for at, clue in clues {
-    line = list.lines().first_where(line => line.slice(6, line.size)?.trim() == clue.text())
+    line = list.lines().first_where(line => line.cut(' ').1?.trim() == clue.text())
       else panic("the clue is the editor's")
-    answer = line[..6].upper_ascii()
+    answer = unicode.nfc(unicode.upper(line.cut(' ').0))
     expect not answers.has(answer) and not puzzle_svg.contains(answer)
     expect key_clues[at].text() == "{answer} – {clue.text()}"
 
