@@ -9,11 +9,11 @@ None.
 3. No word is used twice.
 4. Once the clues are answered, there is only one way to enter them that keeps the puzzle's starters and follows its arrows. Readings that put the same letters in the same cells, as with BANANA, are one way, and the key shows one of them.
 5. Every starter letter is needed: without it there would be a second way, even for a solver who follows the arrows. That's what "just enough" means, so they needn't be the fewest possible.
-6. Apart from the editor's title and clues, the puzzle gives away nothing but its starters and arrows, and the key is the solution of that same puzzle.
+6. Apart from the editor's title and clues, the puzzle gives away nothing but its starters, its arrows and whether any answer has an accent, and the key is the solution of that same puzzle.
 7. The comb is one piece, so no answer stands alone.
 8. No two clues on a sheet are the same, compared as below.
 9. The editor is warned of every answer that the title or a printed clue gives away, and of nothing else.
-10. A list that's still accepted gives the same two pictures as before, for the same options.
+10. A run that has made a puzzle saves the same three files in a later version, apart from what a ticket asks to change.
 11. A puzzle has every theme word, no avoided word unless it's a theme word, and just the number of answers that was asked for.
 12. answers.txt gives exactly the answers and clues of the puzzle beside it, and never lies beside another.
 13. The same words, options and seed give the same comb, whatever the clues are. Avoiding a word gives the comb that commenting out its line would.
@@ -22,6 +22,7 @@ None.
 
 ## Other rules
 - A word is six letters of any alphabet, and is shown in capitals. É is one letter, and doesn't match E. ß is one letter, shown as ẞ. A printer's ligature, such as ﬂ, counts as the letters that it joins, but a digraph that's typed as one character, such as the Dutch Ĳ, fills one cell. Look-alikes from two alphabets, such as a Latin and a Cyrillic A, are different letters. Spaces, hyphens, digits and invisible letters are refused.
+- A letter has an accent if its canonical decomposition (NFD) has a nonspacing mark. So Й and が have one, and the digraph Ǆ doesn't. The instructions' line on accents comes just before their last, and isn't in the key.
 - Capitals follow Unicode's general rule, so Turkish i and ı both become I, and Greek keeps its accents. A word that's typed in capitals is shown as typed.
 - The word ends at the first space, so `yellow jacket` is YELLOW, and "jacket" begins its clue.
 - A line ends at any of Unicode's line breaks, such as a CR alone or a word processor's Shift-Return.

@@ -22,6 +22,8 @@ This grows a comb that holds every word of a list, and saves puzzle.svg, key.svg
 
 answers.txt has a line for each answer, in number order: the word in capitals, two spaces, and its clue.
 
+If one of the comb's answers has an accent, the puzzle's instructions tell the solver to keep the accents, since É and E are different letters. An accent is a nonspacing mark, whether it's typed apart or Unicode can split it from its letter. É, Ñ and İ have one, and Ø and ẞ don't.
+
 ## Month by month
 These pick 19 words from one bank, to fill a perfect hexagon. July's has APIARY and WAGGLE, and repeats no other answer from June:
 
@@ -88,8 +90,8 @@ It isn't proved that a search ends or finds a comb. The search for starters has 
 - That `--arrows` changes no answer, number or letter of the key, that the highest number is named if it's past the last, and the summary's wording.
 - That the lines of answers.txt are the answers and clues that a reader finds on the sheet, in number order.
 - That the pictures show the puzzle that was proved. The tests work out where each mark of the SVG files lands on the page. They solve the puzzle with a separate plain solver, compare that with the key, and follow each arrow from its dot. One on the puzzle has to lead through the same cells as the key's.
-- That the sheets can be read: nothing is off the page or on top of something else, no hole is left blank, cells can be told from wax in gray, and the instructions give the right number of starters and explain arrows just when there are some. The tests use combs of up to 102 answers and lists of up to 10,000 clues, and estimate text by Arial's widths. They don't run a browser, and another font may be wider. Numbers from 10,000 on can touch their arrows.
-- That the rest of the puzzle's file gives nothing away. With the same shape, clues and arrows, and no starters, it's the same file whatever the answers are.
+- That the sheets can be read: nothing is off the page or on top of something else, no hole is left blank, cells can be told from wax in gray, and the instructions give the right number of starters, and speak of arrows and accents just when there are some. The tests use combs of up to 102 answers and lists of up to 10,000 clues, and estimate text by Arial's widths. They don't run a browser, and another font may be wider. Numbers from 10,000 on can touch their arrows.
+- That the rest of the puzzle's file gives nothing away. With the same shape, clues and arrows, and no starters or accents, it's the same file whatever the answers are.
 - That no other choice of cells would need fewer starters. This is tested on small combs of real words, and may not hold for a very ambiguous comb.
 - That the same list and options still give the same two pictures. Those of two examples are pinned.
 - That a failed run, or two at once, never leaves a key or answers.txt beside another puzzle, that a full disk leaves the three old files as they were, and that no input is saved over.

@@ -1,8 +1,7 @@
 // Finds the answers that the title or a printed clue spells out, so that the editor can be warned.
-import unicode
 import ./comb { Comb }
 import ./six
-import ./words { Entry, Word, plain_form }
+import ./words { Entry, Word, is_accent, plain_form }
 
 pub type Source = title | clue(line: Int)
 
@@ -77,9 +76,6 @@ fn found_in(source: Source, letters: [Char], answers: Set<Word>) -> List<Giveawa
 
   seen.keys().map(word => Giveaway { source, word })
 }
-
-// An accent stays apart from its letter where Unicode has no one character for both, as with R̃.
-fn is_accent(c: Char) -> Bool { unicode.category(c) is :nonspacing_mark }
 
 pub fn Giveaway.warning(self) -> Text {
   text = match @source {

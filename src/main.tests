@@ -96,8 +96,10 @@ test "the puzzle speaks of accents just if one of its own answers has one" (
   seed: u8,
 ) with scenarios {
   set_time_limit(120s)
+
+  // Two of the four As are always opposite each other, so the words can stand in a row.
   var list = ""
-  for at, stem in ["abcdf", "abcgh", "abcjk"] {
+  for at, stem in ["aaaab", "aaaac", "aaaad"] {
     list.add("{stem[..place]}{letters[at].typed}{stem[place..]}  Café {at}\n")
   }
 

@@ -57,9 +57,16 @@ fn note(made: Puzzle, sheet: Sheet) -> Text {
     "An answer with an arrow begins in the cell beside its dot, and follows the arrow.\n"
   }
 
+  accents = if made.comb.answers.any(answer => answer.entry.word.any(words.has_accent)) {
+    "Keep the accents: a letter with an accent is a different letter.\n"
+  } else {
+    ""
+  }
+
   "Write each six-letter answer in the six cells around its number.\n"
     + "It may begin in any of them, and run clockwise or counterclockwise.\n"
     + arrows
+    + accents
     + starters
 }
 

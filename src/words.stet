@@ -90,6 +90,12 @@ fn capital(letter: Char) -> Char {
   if letter == 'ß' { 'ẞ' } else { unicode.upper_char(letter) }
 }
 
+// An accent stays apart from its letter where Unicode has no one character for both, as with R̃.
+pub fn is_accent(c: Char) -> Bool { unicode.category(c) is :nonspacing_mark }
+
+// É has one, since Unicode can split it off. Ø doesn't.
+pub fn has_accent(letter: Char) -> Bool { unicode.nfd("{letter}").chars.any(is_accent) }
+
 fn is_invisible(c: Char) -> Bool { c.is_space() or unicode.is_default_ignorable(c) }
 
 fn first_word(line: Str) -> Word {
