@@ -98,3 +98,11 @@ test "three theme words from the bank usually fill a hexagon, even with little e
 
   expect successes >= 9
 }
+
+test "twelve of a hexagon's own answers as its theme don't lose it" {
+  set_time_limit(120s)
+  (bank, effort) = (words.parse_list(bank_list), usual_effort / 100)
+  theme = filled(bank, "3,4,5,4,3", 1, effort).answers[..12].map(answer => answer.entry)
+  made = filled(bank, "3,4,5,4,3", 1, effort, theme)
+  expect theme.all(entry => made.answers.any(answer => answer.entry == entry))
+}

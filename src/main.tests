@@ -591,6 +591,25 @@ test "each theme word that isn't in the list is named, before any lack of room" 
   })
 }
 
+const june_answers = "garden,hornet,pistil,insect,glands,season,stings,acacia,orange,labels,golden,"
+  + "stamen,varroa,robber,badger,emerge,mentor,summer,stores"
+
+test "theme words that fill the rows give the comb that a list of just those words gives"
+    with scenarios {
+  with_list(bank_list, () => {
+    write_file(
+      "short",
+      bank_list.lines().filter(line => june_answers.contains(line[..6])).join("\n"),
+    )
+    expect run_command("short plain --rows 3,4,5,4,3").exit_code == 0
+    expect run_command("list out --rows 3,4,5,4,3 --theme {june_answers}")
+      == CommandResult { stdout: "19 answers, 0 starter letters\n" }
+    for output in Output.all {
+      expect saved("out/{output.file}") == saved("plain/{output.file}")
+    }
+  })
+}
+
 const sticky_list = "pollen  Gold dust\nflower  Bloom\nmeadow  Field\nsticky  Like honey\n"
 
 test "rows are refused if a theme word can't be in them" with scenarios {
