@@ -106,3 +106,41 @@ test "twelve of a hexagon's own answers as its theme don't lose it" {
   made = filled(bank, "3,4,5,4,3", 1, effort, theme)
   expect theme.all(entry => made.answers.any(answer => answer.entry == entry))
 }
+
+table Outline | rows: Str {
+  line        | "5"
+  flower      | "2,3,2"
+  oval        | "3,4,3"
+  hexagon     | "3,4,5,4,3"
+}
+
+// With so little effort searches often give up, and which of them does is largely luck.
+const little_effort = 20_000
+
+fn entries_of(made: Comb) -> List<Entry> { made.answers.map(answer => answer.entry) }
+
+test "no choice of a comb's own answers as the theme makes the search fail" (
+  seed: u32,
+  outline: Outline,
+) {
+  set_time_limit(120s)
+  var rng = random.new(seed)
+  bank = words.parse_list(bank_list)
+  plain = filled(bank, outline.rows, seed, little_effort) catch :gave_up { return }
+  theme = rng.sample(entries_of(plain), rng.between(1, plain.answers.size - 1))
+  made = filled(bank, outline.rows, seed, little_effort, theme)
+  expect theme.all(entry => entries_of(made).has(entry))
+}
+
+test "theme words that fill the rows give the comb that they'd give as the whole list" (
+  seed: u32,
+  outline: Outline,
+) {
+  set_time_limit(120s)
+  var rng = random.new(seed), bank = words.parse_list(bank_list)
+  rng.shuffle(edit bank)
+  theme = entries_of(filled(bank, outline.rows, seed, little_effort) catch :gave_up { return })
+  short_list = bank.filter(entry => theme.has(entry))
+  plain = filled(short_list, outline.rows, seed, little_effort) catch :gave_up { return }
+  expect filled(bank, outline.rows, seed, little_effort, theme) == plain
+}
