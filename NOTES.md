@@ -39,6 +39,7 @@ None.
 - With `--count`, a failure names the theme words outside the largest comb that was found, if there are any, or all of them if no two words could be joined. The search doesn't try every comb.
 - With neither `--rows` nor `--count`, every word that isn't kept out is used, so the comb's outline is irregular. A word that no place is found for stops the run and is named. It's never dropped silently. The words that are named are those outside the largest comb that was found. The search doesn't try every comb, so another seed may find a place.
 - With `--rows`, a failure says whether the words can't fill the shape or the search gave up. The search is limited by a count of steps and not by the clock.
+- With `--rows`, theme words that fill the rows first get the search that a list of just those words would. If that gives up, or they're fewer, a search is steered toward them. If that gives up too, the comb that the list gives without `--theme` is taken, if it has them all. Any of these searches may show that the words can't fill the shape.
 - Rows are centered. Where the grid doesn't allow that, as in 3,3,3, they're staggered.
 - A tight comb often needs no starter letters, and then it gets none.
 - The starters are chosen afresh for the arrows, so `--arrows` may remove some and move others, on the puzzle and in the key's bold letters.

@@ -32,9 +32,11 @@ These pick 19 words from one bank, to fill a perfect hexagon. July's has APIARY 
 
 After most other Junes, no hexagon of the words that are left holds those two, and the program says so. Then ask for `--count 19` in place of `--rows`.
 
-- `--rows` gives the number of answers in each row. It needs about four times as many words as it will use, and seldom holds many theme words.
+- `--rows` gives the number of answers in each row. It needs about four times as many words as it will use, and seldom holds many theme words. The search may give up even where a comb exists.
 - `--count` gives the number of answers in a tight, irregular comb, which holds many more. With neither this nor `--rows`, every word that isn't kept out is used.
 - `--theme` names words of the list that must be in the comb, even if they're also avoided.
+  - If they're as many as the rows take, you get the comb that a list of just those words, in your list's order, gives without `--theme`.
+  - If they're fewer, the search never gives up where the same run without `--theme` makes a comb that has them all. But it may take as long as giving up would.
 - `--avoid` keeps out the first word of each line of a file, and may be given several times. The file is read like a list, but needs no clues.
 - `--seed` picks another puzzle. The same words in the same order, with the same options and seed, give the same comb, so you can mend a clue and run it again.
 - `--title` is the heading of both pages.
@@ -53,7 +55,7 @@ If the title or a printed clue spells out one of the comb's answers, the puzzle 
     warning: the title gives away POLLEN
     warning: the clue on line 4 gives away KEEPER
 
-A comb of 20 words takes under a second, and one of 20,000 about ten. A search for `--rows` takes about ten seconds to give up, and longer with dozens of theme words. The exit code is 1 if the list or a file to avoid has a mistake, a theme word isn't in the list, no comb was found, or `--arrows` names a number past the comb's last. It's 2 for a bad option, a file that can't be read or saved, or an input that would be saved over. It's 101 if the files were saved but the summary couldn't be printed.
+A comb of 20 words takes under a second, and one of 20,000 about ten. A search for `--rows` takes about ten seconds to give up, and two or three times as long with theme words, or longer with dozens of them. The exit code is 1 if the list or a file to avoid has a mistake, a theme word isn't in the list, no comb was found, or `--arrows` names a number past the comb's last. It's 2 for a bad option, a file that can't be read or saved, or an input that would be saved over. It's 101 if the files were saved but the summary couldn't be printed.
 
 ## How sure it is
 **Proved,** for every puzzle that's made:
@@ -86,6 +88,7 @@ It isn't proved that a search ends or finds a comb. The search for starters has 
 - The warnings' wording, line numbers and order, that none is repeated, and which marks count as an accent on an answer's last letter.
 - Reading the list, the files to avoid, `--theme` and `--arrows`, finding a comb at all, naming the right words if none is found, and that `--rows` gives the shape that was asked for.
 - That rows are only called impossible if no comb has every theme word. This is compared with a plain search, on combs of up to four answers.
+- That with `--rows`, theme words don't lose a comb that's found without them, and that those which fill the rows give the comb that a list of them would.
 - That three theme words from the example bank usually fill 3,4,5,4,3, that ten fit a tight `--count 19`, and that avoiding a word is the same as commenting it out.
 - That `--arrows` changes no answer, number or letter of the key, that the highest number is named if it's past the last, and the summary's wording.
 - That the lines of answers.txt are the answers and clues that a reader finds on the sheet, in number order.

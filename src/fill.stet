@@ -24,10 +24,13 @@ data Opening { site: Site, moves: List<Move> }
 
 type Outcome = filled | exhausted | out_of_patience
 
+// A steered search keeps a site for each theme word, and a plain one takes no notice of them.
+type Approach = steered | plain
+
 pub fn fill_comb(
   entries: [Entry],
   outline: Shape,
-  edit rng: Rng,
+  rng: Rng,
   effort: Int = usual_effort,
   theme: Set<Word> = Set(),
 ) -> Comb {
@@ -49,24 +52,53 @@ pub fn fill_comb(
 
   if outline.size() > entries.size { fail FillError.too_few_words(outline.size(), entries.size) }
 
-  // A bad early choice can take very long to back out of, so the search starts over now and then.
+  // Steering toward the theme words helps when they're few, but with many it can miss a comb that
+  // a plain search finds at once. If they fill the rows, no other word is of any use.
+  theme_entries = entries.filter(entry => theme.has(entry.word))
+  if theme_entries.size == outline.size() {
+    if attempt(theme_entries, outline, theme, :plain, rng, effort) is some(made) { return made }
+  }
+
+  if attempt(entries, outline, theme, :steered, rng, effort) is some(made) { return made }
+
+  // With no theme word, or no other word, this would only repeat a search from above.
+  if not theme.is_empty() and entries.size > theme.size {
+    if attempt(entries, outline, theme, :plain, rng, effort) is some(made) { return made }
+  }
+
+  fail FillError.gave_up
+}
+
+// Returns none if it gives up, or if a plain search leaves out a theme word. Every attempt draws
+// the same random numbers, so a plain one finds just the comb that it would with no theme.
+fn attempt(
+  entries: [Entry],
+  outline: Shape,
+  theme: Set<Word>,
+  approach: Approach,
+  start: Rng,
+  effort: Int,
+) -> Comb? {
   sites = outline.sites()
-  themed = words.positions_of(theme, entries)
-  var current = Board(entries), patience = 100
+  themed: List<Size> = if approach is :steered { words.positions_of(theme, entries) } else { [] }
+
+  // A bad early choice can take very long to back out of, so the search starts over now and then.
+  var current = Board(entries), rng = start, patience = 100
   loop {
     match search(edit current, sites, themed, patience, edit rng) {
       :filled => break
       :exhausted => fail FillError.impossible
-      :out_of_patience if patience * 2 > effort / entries.size => fail FillError.gave_up
+      :out_of_patience if patience * 2 > effort / entries.size => return none
       :out_of_patience => patience *= 2
     }
   }
 
-  if current.placed.size != outline.size() or current.unused_words().any(word => theme.has(word)) {
-    panic("the search fills every site, and keeps one for each theme word")
+  lacks_theme_word = current.unused_words().any(word => theme.has(word))
+  if current.placed.size != outline.size() or (approach is :steered and lacks_theme_word) {
+    panic("the search fills every site, and if it's steered it keeps one for each theme word")
   }
 
-  current.to_comb()
+  if lacks_theme_word { none } else { current.to_comb() }
 }
 
 // `themed` has the theme words' positions in the list, and `patience` is the number of dead ends to

@@ -10,8 +10,13 @@ fn filled(
   effort: Int = usual_effort,
   theme: [Entry] = [],
 ) -> Comb {
-  var rng = random.new(seed)
-  fill_comb(entries, shape_of(rows), edit rng, effort, Set.of(theme.map(entry => entry.word)))
+  fill_comb(
+    entries,
+    shape_of(rows),
+    random.new(seed),
+    effort,
+    Set.of(theme.map(entry => entry.word)),
+  )
 }
 
 type Length = Int where 1 <= it <= 4
@@ -143,4 +148,11 @@ test "theme words that fill the rows give the comb that they'd give as the whole
   short_list = bank.filter(entry => theme.has(entry))
   plain = filled(short_list, outline.rows, seed, little_effort) catch :gave_up { return }
   expect filled(bank, outline.rows, seed, little_effort, theme) == plain
+}
+
+// Few seeds are unlucky in one search and lucky in the other. This is one of them.
+test "theme words that fill the rows may still make a comb where a list of them gives up" {
+  entries = words.parse_list(bank_list)[..7]
+  expect filled(entries, "7", seed: 19, effort: 1) fails :gave_up
+  expect filled(entries, "7", seed: 19, effort: 1, theme: entries).answers.size == 7
 }

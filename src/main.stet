@@ -149,7 +149,7 @@ fn run(options: Options) {
   entries = selection.available(listed, read_avoided(options.avoid), theme_words, options.room())
   var rng = random.new(options.seed)
   filled = if options.rows is some(outline) {
-    fill.fill_comb(entries, outline, edit rng, theme: theme_words)
+    fill.fill_comb(entries, outline, rng, theme: theme_words)
   } else if options.count is some(count) {
     grow.grow_to_count(entries, count, theme_words, edit rng)
   } else {

@@ -120,12 +120,11 @@ test "with real words, no other choice of cells would need fewer starters" (seed
 }
 
 test "starters are found for a wide comb with many loose answers" {
-  var rng = random.new(2)
   entries = List.filled_by(64, n => {
     samples.entry(n.to_radix(2, 6).replace("0", "a").replace("1", "b"))
   })
 
   outline = Shape.read("40,10,10") else panic("the test's shape is valid")
-  filled = fill.fill_comb(entries, outline, edit rng)
+  filled = fill.fill_comb(entries, outline, random.new(2))
   expect not Puzzle(filled, each(Arrows(), Set.of([1, 20, 60]))).starters.is_empty()
 }

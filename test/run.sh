@@ -28,6 +28,7 @@ cmp easy/key.svg hexagon/key.svg
   --avoid june/answers.txt > summary
 "$PROGRAM" "$examples/bank.txt" august --count 19 --theme swarms,smoker,buzzed,sticky \
   --avoid june/answers.txt --avoid july/answers.txt > summary
+test "$(cat july/puzzle.svg july/key.svg | cksum)" = '1144968892 44166'
 test "$(grep -c '^APIARY  \|^WAGGLE  ' july/answers.txt)" = 2
 test "$(grep -c '^SWARMS  \|^SMOKER  \|^BUZZED  \|^STICKY  ' august/answers.txt)" = 4
 cat june/answers.txt july/answers.txt august/answers.txt > all
