@@ -328,10 +328,28 @@ test "a word that --rows left out is neither looked for nor has its clue searche
   expect_printed(list, "--rows 1", ["1 answer, 2 starter letters"])
 }
 
-test "an answer with an accent is given away only with its accent" with scenarios {
+test "an answer with an accent is given away with its accent or without" with scenarios {
   expect_printed("étoile  Etoile, with its accent\nmeadow  Where an e\u{301}toile shines\n", "", [
     "2 answers, 2 starter letters",
+    "warning: the clue on line 1 gives away ÉTOILE",
     "warning: the clue on line 2 gives away ÉTOILE",
+  ])
+}
+
+test "a Greek answer that's typed in capitals is given away by the word in small letters"
+    with scenarios {
+  expect_printed("ΚΥΨΕΛΗ  Το φέρνουν στην κυψέλη\n", "", [
+    "1 answer, 2 starter letters",
+    "warning: the clue on line 1 gives away ΚΥΨΕΛΗ",
+  ])
+}
+
+test "answers that differ only by accents are each named, as the key shows them" with scenarios {
+  expect_printed("étoile  Star\nÇİÇEĞİ  Bal çiçeği\netoile  Dancer\n", "--title 'Une étoile'", [
+    "3 answers, 3 starter letters",
+    "warning: the title gives away ETOILE",
+    "warning: the title gives away ÉTOILE",
+    "warning: the clue on line 2 gives away ÇİÇEĞİ",
   ])
 }
 
