@@ -368,21 +368,23 @@ test "the default title can give an answer away" with scenarios {
   ])
 }
 
-// Texts are built from these. `seen` is what a reader sees, in capitals, with r for R and its
-// tilde.
+// Texts are built from these. `seen` is what a reader sees, in capitals and without accents.
 table Piece    | typed: Str           | seen: Str {
   nectar       | "Nectar"             | "NECTAR"
   nec          | "nec"                | "NEC"
   tar          | "TAR"                | "TAR"
-  tar_tilde    | "tar\u{303}"         | "TAr"
+  tar_tilde    | "tar\u{303}"         | "TAR"
   tar_selector | "tar\u{fe0e}"        | "TAR"
-  tar_parted   | "tar\u{200b}\u{303}" | "TAr"
+  tar_parted   | "tar\u{200b}\u{303}" | "TAR"
   soft_hyphen  | "\u{ad}"             | ""
   zero_width   | "\u{200b}"           | ""
+  nec_cedilla  | "néç"                | "NEC"
+  acute        | "\u{301}"            | ""
+  slashed      | "etøile"             | "ETØILE"
   get          | "get"                | "GET"
   flower       | "\u{fb02}ower"       | "FLOWER"
-  accent       | "étoile"             | "ÉTOILE"
-  loose_accent | "E\u{301}toile"      | "ÉTOILE"
+  accent       | "étoile"             | "ETOILE"
+  loose_accent | "E\u{301}toile"      | "ETOILE"
   no_accent    | "etoile"             | "ETOILE"
   space        | " "                  | " "
   hyphen       | "-"                  | "-"
@@ -395,8 +397,9 @@ fn typed(pieces: [Piece]) -> Text { pieces.map(piece => piece.typed).join("") }
 fn warnings_for(name: Str, pieces: [Piece], answers: [Str]) -> List<Text> {
   seen = pieces.map(piece => piece.seen).join("")
   answers
-    .filter(answer => seen.contains(answer))
-    .sorted_by(answer => seen.cut_text(answer).0.size)
+    .filter(answer => seen.contains(answer.replace("É", "E")))
+    .sorted()
+    .sorted_by(answer => seen.cut_text(answer.replace("É", "E")).0.size)
     .map(answer => "warning: {name} gives away {answer}")
 }
 
@@ -409,12 +412,12 @@ table Rows | option: Str {
 
 test "the warnings name just the answers that a reader could see on the sheet" (
   title: Pieces,
-  clues: [Pieces; 4],
+  clues: [Pieces; 5],
   rows: Rows,
   seed: u8,
 ) with scenarios {
   set_time_limit(120s)
-  listed: List<Str> = ["NECTAR", "TARGET", "FLOWER", "ÉTOILE"]
+  listed: List<Str> = ["NECTAR", "TARGET", "FLOWER", "ÉTOILE", "ETOILE"]
   var list = ""
   for at, word in listed { list.add("# Not {word}\n\n{word} {at}{typed(clues[at])}\n") }
 
