@@ -12,7 +12,7 @@ None.
 6. Apart from the editor's title and clues, the puzzle gives away nothing but its starters, its arrows and whether any answer has an accent, and the key is the solution of that same puzzle.
 7. The comb is one piece, so no answer stands alone.
 8. No two clues on a sheet are the same, compared as below.
-9. The editor is warned of every answer that the title or a printed clue gives away, and of nothing else.
+9. The editor is warned of every answer that the title or a printed clue gives away, whatever its accents, and of nothing else.
 10. A run that has made a puzzle saves the same three files in a later version, apart from what a ticket asks to change.
 11. A puzzle has every theme word, no avoided word unless it's a theme word, and just the number of answers that was asked for.
 12. answers.txt gives exactly the answers and clues of the puzzle beside it, and never lies beside another.
@@ -30,9 +30,9 @@ None.
 - Letters in clues are compared as they are in words, characters that can't be seen are ignored, a run of spaces counts as one, and so do the kinds of quote, dash and ellipsis that README.md lists. Any other difference, even a question mark, makes another clue.
 - The characters that can't be seen are those that Unicode calls ignorable, such as a soft hyphen or a zero-width space. They're still printed as they were typed.
 - A line that's refused for its word, or for having no clue, has its clue compared with no other. A line that's refused for a repeated clue still counts as using its word.
-- A text gives an answer away if the answer's six letters stand together in it, in order, compared as above. So "Beekeeper's" gives away KEEPER, but "keep erasing" doesn't. An accent on the sixth letter makes it another letter, even where Unicode has no one character for both.
+- A text gives an answer away if the answer's six letters stand together in it, in order, compared as above but without the accents of either. So "Beekeeper's" gives away KEEPER, but "keep erasing" doesn't. Every nonspacing mark is ignored, so Hebrew's vowel points are too.
 - Only the comb's answers are looked for, and only in its clues, an answer's own included, and in the title, even the default one.
-- The title's warnings come first, and then the clues', by their line in the list, where blank lines and comments count. Within one text, each answer is named once, in the order of first appearance. A run that fails to make or save its puzzle prints no warning.
+- The title's warnings come first, and then the clues', by their line in the list, where blank lines and comments count. Within one text, each answer is named once, as the key shows it, in the order of first appearance. Answers that differ only by accents are each named, in Unicode's order. A run that fails to make or save its puzzle prints no warning.
 - A file for `--avoid` is read like a list, but only each line's first word counts. Every word in those files that isn't six letters is named with its file and line, once the list itself has no mistake.
 - Theme words are compared as the list's words are. Their order and repeats make no difference, nor do spaces around them, and a second `--theme` adds to the first. Messages name them in Unicode's order.
 - Theme words that aren't in the list are reported first, then that no word is left, then too many theme words, and then too few words. The words that are counted are those that aren't kept out.

@@ -55,6 +55,8 @@ If the title or a printed clue spells out one of the comb's answers, the puzzle 
     warning: the title gives away POLLEN
     warning: the clue on line 4 gives away KEEPER
 
+Here, and only here, accents are ignored, so "Etoile" gives away ÉTOILE and "κυψέλη" gives away ΚΥΨΕΛΗ. SS still doesn't match ß.
+
 A comb of 20 words takes under a second, and one of 20,000 about ten. A search for `--rows` takes about ten seconds to give up, and two or three times as long with theme words, or longer with dozens of them. The exit code is 1 if the list or a file to avoid has a mistake, a theme word isn't in the list, no comb was found, or `--arrows` names a number past the comb's last. It's 2 for a bad option, a file that can't be read or saved, or an input that would be saved over. It's 101 if the files were saved but the summary couldn't be printed.
 
 ## How sure it is
@@ -72,7 +74,7 @@ A comb of 20 words takes under a second, and one of 20,000 about ten. A search f
 
 The proofs cover what goes into the puzzle. These jobs around it are only tested:
 - Reading the words, clues and numbers from your files and options.
-- Deciding which differences to ignore, such as capitals, when looking for a repeated clue or a giveaway.
+- Deciding which differences to ignore, such as capitals or accents, when looking for a repeated clue or a giveaway.
 - Drawing the pages: where each letter appears, the number on each answer and clue, and which way each arrow points.
 - Saving, including that the puzzle goes in puzzle.svg and the key in key.svg.
 
@@ -84,8 +86,8 @@ It isn't proved that a search ends or finds a comb. The search for starters has 
 - With neither of those, the comb has every word that was read and isn't kept out, or else the run stops.
 
 **Only tested:**
-- That the search for repeated clues and giveaways ignores capitals, ligatures, the way an accent was typed, runs of spaces, the kinds of quote, dash and ellipsis above, and characters that can't be seen, and nothing else. A word with one of those characters is refused.
-- The warnings' wording, line numbers and order, that none is repeated, and which marks count as an accent on an answer's last letter.
+- That the search for repeated clues and giveaways ignores capitals, ligatures, the way an accent was typed, runs of spaces, the kinds of quote, dash and ellipsis above, and characters that can't be seen, that the search for giveaways ignores accents too, and that they ignore nothing else. A word with a character that can't be seen is refused.
+- The warnings' wording, line numbers and order, and that none is repeated.
 - Reading the list, the files to avoid, `--theme` and `--arrows`, finding a comb at all, naming the right words if none is found, and that `--rows` gives the shape that was asked for.
 - That rows are only called impossible if no comb has every theme word. This is compared with a plain search, on combs of up to four answers.
 - That with `--rows`, theme words don't lose a comb that's found without them, and that those which fill the rows give the comb that a list of them would.

@@ -91,10 +91,22 @@ fn capital(letter: Char) -> Char {
 }
 
 // An accent stays apart from its letter where Unicode has no one character for both, as with R̃.
-pub fn is_accent(c: Char) -> Bool { unicode.category(c) is :nonspacing_mark }
+fn is_accent(c: Char) -> Bool { unicode.category(c) is :nonspacing_mark }
 
 // É has one, since Unicode can split it off. Ø doesn't.
 pub fn has_accent(letter: Char) -> Bool { unicode.nfd("{letter}").chars.any(is_accent) }
+
+// The form in which a text is searched for giveaways.
+pub fn bare_form(written: Str) -> List<Char> {
+  plain_form(written).filter(c => not is_accent(c)).map(bare_letter)
+}
+
+pub fn bare_word(word: Word) -> Word { six.of(at => bare_letter(word[at])) }
+
+// A letter such as ΐ has no capital until its accents are gone.
+fn bare_letter(letter: Char) -> Char {
+  if has_accent(letter) { capital(unicode.nfd("{letter}").char_list()[0]) } else { letter }
+}
 
 fn is_invisible(c: Char) -> Bool { c.is_space() or unicode.is_default_ignorable(c) }
 
