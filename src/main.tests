@@ -112,6 +112,19 @@ test "the puzzle speaks of accents just if one of its own answers has one" (
   })
 }
 
+test "a Hebrew clue and title read from right to left, on both sheets" with scenarios {
+  (clue, title) = ("מי עושה דבש?", "מה בכוורת?")
+  with_list("דבורים  {clue}\n", () => {
+    expect run_command("list out --title '{title}'")
+      == CommandResult { stdout: "1 answer, 2 starter letters\n" }
+    expect solve_saved("דבורים  {clue}") == ["דבורים"]
+    for (name, line) in [("puzzle", "{clue}"), ("key", "דבורים – {clue}")] {
+      marks = printout.read(saved("out/{name}.svg")).image.marks
+      expect marks.filter(mark => mark.is_right_to_left()).map(mark => mark.text) == [title, line]
+    }
+  })
+}
+
 test "--rows picks words for a regular comb" with scenarios {
   with_list(bank_list, () => {
     expect run_command("list out --rows 3,4,3 --seed {each(1..=3)}").exit_code == 0

@@ -31,6 +31,9 @@ pub data Mark { tag: Text, attributes: Map<Text, Text>, points: List<Point>, tex
 
 pub fn Mark.get(self, name: Str) -> Text { @attributes.get(name) else "" }
 
+// If so, its first word is at the right, and any punctuation that ends it is at the left.
+pub fn Mark.is_right_to_left(self) -> Bool { @get("direction") == "rtl" }
+
 pub fn Mark.bounds(self) -> Bounds { bounds_of(@points) }
 
 pub fn Mark.center(self) -> Point {
@@ -51,6 +54,7 @@ const known_attributes = Set.of(
   """
     xmlns viewBox width height class transform points d x y cx cy r rx ry fill stroke stroke-width
     stroke-linecap stroke-linejoin font-family font-size font-weight font-style text-anchor
+    direction
     """.words()
     .map(name => "{name}")
 )
@@ -208,8 +212,8 @@ fn text_corners(mark: Mark) -> List<Point> {
 
   lead = match mark.get("text-anchor") {
     "middle" => width / 2.0
-    "end" => width
-    else => 0.0
+    "end" => if mark.is_right_to_left() { 0.0 } else { width }
+    else => if mark.is_right_to_left() { width } else { 0.0 }
   }
 
   corners(mark.number("x") - lead, mark.number("y") - 0.72 * size, width, 0.93 * size)
@@ -234,4 +238,10 @@ test "an arc bulges to the side that its flag says" {
 test "text is measured by the font and the anchor that it inherits" {
   expect points_of("<g font-size='100' text-anchor='end'><text x='200' y='100'>A&amp;</text></g>")
     == [(67.0, 28.0), (200.0, 28.0), (200.0, 121.0), (67.0, 121.0)]
+}
+
+test "text that runs from right to left starts at its right, and ends at its left" {
+  (anchor, left) = each(("start", 133.0), ("end", 200.0))
+  text = "<text x='200' font-size='100' direction='rtl' text-anchor='{anchor}'>A</text>"
+  expect points_of(text)[0].0 == left
 }
