@@ -10,8 +10,8 @@ import ./six
 import ./samples { clockwise }
 import ./svg
 
-fn lone_puzzle(clue: Str) -> Puzzle {
-  var answer = clockwise("nectar", 0, 0, start: 0)
+fn lone_puzzle(clue: Str, word: Str = "nectar") -> Puzzle {
+  var answer = clockwise(word, 0, 0, start: 0)
   answer.entry.clue = clue
   Puzzle(Comb.of([answer]) else panic("one word is a comb"))
 }
@@ -120,6 +120,63 @@ test "an empty, long or unbroken title or clue stays in its place" {
 
 test "any title and clue stay in their places" (title: Text, clue: Text) {
   expect_room_for(title, words.parse_list("nectar A {unicode.words(clue).join(" ")}")[0].clue)
+}
+
+table Alphabet | letter: Str | is_right_to_left: Bool {
+  latin        | "b"         | false
+  greek        | "β"         | false
+  han          | "蜂"        | false
+  hebrew       | "\u{5d3}"   | true
+  arabic       | "\u{646}"   | true
+  thaana       | "\u{789}"   | true
+  adlam        | "\u{1e900}" | true
+}
+
+// What may come before a text's first letter. The last three are an Arabic digit, a Hebrew mark of
+// punctuation and a letter that can't be seen.
+table Opening  | text: Str {
+  nothing      | ""
+  quote        | "\""
+  bracket      | "(…) "
+  number       | "12 "
+  arabic_digit | "\u{663} "
+  geresh       | "\u{5f3}"
+  filler       | "\u{3164}"
+}
+
+// Its first word is in one alphabet, and up to three lines of others are in another.
+data Sample { opening: Opening, first: Alphabet, rest: Alphabet, more_words: MoreWords }
+type MoreWords = Int where 0 <= it <= 15
+
+fn Sample.text(self) -> Text {
+  "{@opening.text}{@first.letter.repeat(3)}{" {@rest.letter.repeat(3)}".repeat(@more_words)}?"
+}
+
+test "every line of a title or a clue runs the way that the text's first letter does" (
+  title: Sample,
+  clue: Sample,
+  answer: Alphabet,
+  kind: Sheet,
+) {
+  sheet =
+    printout.read(render(lone_puzzle(clue.text(), answer.letter.repeat(6)), kind, title.text()))
+  expect_legible(sheet)
+  for mark in sheet.image.marks {
+    is_title = mark.get("font-size") == "{title_size}"
+    expect mark.is_right_to_left()
+      == ((is_title and title.first.is_right_to_left)
+        or (mark.get("class") == "clue" and clue.first.is_right_to_left))
+  }
+
+  expect sheet.clues()[0].text().ends_with(clue.text())
+}
+
+// A number runs on with the letters before it, so "NECTAR – 12" would be set as one piece, with the
+// 12 at the far right. U+200F is a right-to-left letter that can't be seen.
+test "in the key, a right-to-left clue's opening number isn't carried off by its answer" {
+  clue = "12 \u{5d3}\u{5d1}\u{5e9}"
+  expect printout.read(render(lone_puzzle(clue), :key, "May")).clues()[0].text()
+    == "NECTAR – \u{200f}{clue}"
 }
 
 test "a long title is printed whole" {
