@@ -46,6 +46,7 @@ None.
 - A number for `--arrows` is written in the digits 0 to 9, with no sign, and may begin with zeros. However large it is, it's a number past the comb's last and not a bad option. An empty one, as in `1,,2`, is a bad option.
 - Answers are numbered in reading order.
 - Holes and narrow inlets of the comb are drawn as dark cells, some with a bee, and take no letter.
+- A right-to-left clue's lines still stand against the left of their column, beside the number. In the key, the clue's first letter decides the direction and not the answer's, so such a clue has its answer at the right. Digits, punctuation and letters that can't be seen don't count as a first letter.
 - The page is 800 pixels wide, or wider if the comb needs it, and as long as its clues.
 - The folder is made if it's missing, and an earlier puzzle.svg, key.svg and answers.txt there are replaced, and keep their permissions. If one can't be written, as on a full disk or where it's read-only or a symbolic link, all three stay as they were. A kill or a disk error at the moment when they're swapped may leave a puzzle with no key or no answers.txt.
 - A run is refused if its list, or a file for `--avoid`, is one of the three that it would save, under any name.

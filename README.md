@@ -24,6 +24,8 @@ answers.txt has a line for each answer, in number order: the word in capitals, t
 
 If one of the comb's answers has an accent, the puzzle's instructions tell the solver to keep the accents, since É and E are different letters. An accent is a nonspacing mark, whether it's typed apart or Unicode can split it from its letter. É, Ñ and İ have one, and Ø and ẞ don't.
 
+A clue or title whose first letter is from a right-to-left alphabet, such as Hebrew or Arabic, reads from right to left on each of its lines.
+
 ## Month by month
 These pick 19 words from one bank, to fill a perfect hexagon. July's has APIARY and WAGGLE, and repeats no other answer from June:
 
@@ -96,6 +98,7 @@ It isn't proved that a search ends or finds a comb. The search for starters has 
 - That the lines of answers.txt are the answers and clues that a reader finds on the sheet, in number order.
 - That the pictures show the puzzle that was proved. The tests work out where each mark of the SVG files lands on the page. They solve the puzzle with a separate plain solver, compare that with the key, and follow each arrow from its dot. One on the puzzle has to lead through the same cells as the key's.
 - That the sheets can be read: nothing is off the page or on top of something else, no hole is left blank, cells can be told from wax in gray, and the instructions give the right number of starters, and speak of arrows and accents just when there are some. The tests use combs of up to 102 answers and lists of up to 10,000 clues, and estimate text by Arial's widths. They don't run a browser, and another font may be wider. Numbers from 10,000 on can touch their arrows.
+- That each line of a right-to-left clue or title is marked to read that way, and no other text is. Putting its characters in order is left to the program that shows the picture.
 - That the rest of the puzzle's file gives nothing away. With the same shape, clues and arrows, and no starters or accents, it's the same file whatever the answers are.
 - That no other choice of cells would need fewer starters. This is tested on small combs of real words, and may not hold for a very ambiguous comb.
 - That the same list and options still give the same two pictures. Those of two examples are pinned.

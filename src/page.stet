@@ -1,5 +1,6 @@
 // Lays out a whole sheet: the title, how to read it, the comb and the clues.
 import markup
+import unicode
 import ./comb { Answer }
 import ./drawing { Sheet, ink }
 import ./puzzle { Puzzle }
@@ -13,9 +14,13 @@ const title_size = 32
 const text_size = 15
 const line_height = 20
 const clue_gap = 6
+const right_to_left_mark = "\u{200f}"
 
 // The sheet so far. `y` is how far down it's filled.
 type Page { width: Int, y: Int = margin, parts: List<Html> = [] }
+
+// A clue as it's printed. In the key, the answer that comes before it doesn't decide its direction.
+data Clue { text: Text, is_right_to_left: Bool = false }
 
 pub fn render(made: Puzzle, sheet: Sheet, title: Str) -> Text {
   // What's proved of `draw_comb` holds for this page, since it draws this puzzle and this sheet.
@@ -27,7 +32,7 @@ pub fn render(made: Puzzle, sheet: Sheet, title: Str) -> Text {
   page.add_title(title)
   page.add_note(note(made, sheet))
   page.add_picture(picture)
-  page.add_clues(made.comb.answers.map(answer => clue_text(answer, sheet)))
+  page.add_clues(made.comb.answers.map(answer => clue_for(answer, sheet)))
 
   (width, height) = (page.width, page.y + margin)
   svg: Html = """
@@ -70,11 +75,15 @@ fn note(made: Puzzle, sheet: Sheet) -> Text {
     + starters
 }
 
-fn clue_text(answer: Answer, sheet: Sheet) -> Text {
-  match sheet {
-    :puzzle => answer.entry.clue
-    :key => "{words.text_of(answer.entry.word)} – {answer.entry.clue}"
-  }
+fn clue_for(answer: Answer, sheet: Sheet) -> Clue {
+  clue = answer.entry.clue
+  is_right_to_left = typeset.is_right_to_left(clue)
+  if sheet is :puzzle { return Clue { text: clue, is_right_to_left } }
+
+  // A number that opens the clue would otherwise run on with a left-to-right answer.
+  opens_with_letter = clue.chars.first() is some(first) and unicode.is_letter(first)
+  mark = if is_right_to_left and not opens_with_letter { right_to_left_mark } else { "" }
+  Clue { text: "{words.text_of(answer.entry.word)} – {mark}{clue}", is_right_to_left }
 }
 
 fn Page.add_title(edit self, title: Str) {
@@ -85,11 +94,14 @@ fn Page.add_title(edit self, title: Str) {
   )
   @parts.push("<g transform='translate({right} {@y + 26}) scale(-1.4 1.4) rotate(-12)'>{bee}</g>\n")
 
+  // An attribute that's none is left out.
+  direction: Literal? = if typeset.is_right_to_left(title) { "rtl" } else { none }
+
   // Bold letters are wider than the ones that `typeset` measures.
   for line in typeset.lines(title, @width - 2 * margin - 130, title_size + 2) {
     @y += title_size
     @parts.push(
-      "<text x='{@width / 2}' y='{@y}' text-anchor='middle' font-size='{title_size}' font-weight='bold'>{line}</text>\n"
+      "<text x='{@width / 2}' y='{@y}' text-anchor='middle' font-size='{title_size}' font-weight='bold' direction='{direction}'>{line}</text>\n"
     )
     @y += 8
   }
@@ -112,11 +124,11 @@ fn Page.add_picture(edit self, picture: drawing.Drawing) {
 }
 
 // Fills columns of about the same height, and keeps each clue's lines together.
-fn Page.add_clues(edit self, clues: [Text]) {
+fn Page.add_clues(edit self, clues: [Clue]) {
   columns = (@width - 2 * margin) / smallest_column
   column_width = (@width - 2 * margin) / columns
   number_width = room_for_numbers(clues.size)
-  wrapped = clues.map(clue => typeset.lines(clue, column_width - number_width, text_size))
+  wrapped = clues.map(clue => typeset.lines(clue.text, column_width - number_width, text_size))
   column_height = wrapped.sum(lines => height_of(lines)).ceil_div(columns)
 
   top = @y
@@ -127,7 +139,8 @@ fn Page.add_clues(edit self, clues: [Text]) {
       filled = 0
     }
 
-    @parts.push(clue_lines(at + 1, lines, left + number_width, top + filled + line_height))
+    (x, y) = (left + number_width, top + filled + line_height)
+    @parts.push(clue_lines(at + 1, lines, clues[at].is_right_to_left, x, y))
     filled += height_of(lines)
     @y = max(@y, top + filled)
   }
@@ -138,10 +151,18 @@ fn room_for_numbers(largest: Int) -> Int { 9 * max("{largest}".size, 3) + 9 }
 
 fn height_of(lines: [Text]) -> Int { lines.size * line_height + clue_gap }
 
-fn clue_lines(number: Int, lines: [Text], x: Int, y: Int) -> Html {
+// Each line has its left edge at `x`. One that runs from right to left ends there.
+fn clue_lines(number: Int, lines: [Text], is_right_to_left: Bool, x: Int, y: Int) -> Html {
   var svg: Html = "<text class='clue-number' x='{x - 8}' y='{y}' text-anchor='end' font-weight='bold'>{number}</text>\n"
   for row, line in lines {
-    svg.add("<text class='clue' x='{x}' y='{y + row * line_height}'>{line}</text>\n")
+    baseline = y + row * line_height
+    if is_right_to_left {
+      svg.add(
+        "<text class='clue' x='{x}' y='{baseline}' direction='rtl' text-anchor='end'>{line}</text>\n"
+      )
+    } else {
+      svg.add("<text class='clue' x='{x}' y='{baseline}'>{line}</text>\n")
+    }
   }
 
   svg

@@ -40,7 +40,7 @@ test "a clue or a title can't break the file" {
 
 test "the page grows to hold a long clue" {
   var page = Page { width: 800, y: 0 }
-  page.add_clues(["buzz ".repeat(80), "Short"])
+  page.add_clues([Clue { text: "buzz ".repeat(80) }, Clue { text: "Short" }])
   expect page.y == 10 * line_height + clue_gap
   expect page.parts[1].text().contains("x='{margin + 360 + 36}' y='{line_height}'>Short<")
 }
@@ -78,7 +78,7 @@ test "the page grows with the comb, and a wide one has more columns of clues" {
 // O is the letter whose width `typeset` overestimates least, so these clues fill their columns.
 fn expect_columns_apart(clue_count: Int, width: Int) {
   var page = Page { width }
-  page.add_clues(List.filled(clue_count, "O".repeat(35)))
+  page.add_clues(List.filled(clue_count, Clue { text: "O".repeat(35) }))
   top = "<svg xmlns='http://www.w3.org/2000/svg' width='9' height='9' viewBox='0 0 9 9' font-size='{text_size}'>"
   marks = svg.read("{top}{page.parts.map(part => part.xml()).join("")}</svg>").marks
 

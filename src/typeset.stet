@@ -1,4 +1,4 @@
-// SVG doesn't wrap text, so this breaks it into lines.
+// SVG neither wraps text nor works out which way it runs, so this does both.
 import unicode
 import unicode/wrapping
 
@@ -30,4 +30,17 @@ fn cut_to_fit(line: Str, ems: F64) -> List<Text> {
   }
 
   pieces + [piece]
+}
+
+// A text runs the way that its first letter does.
+pub fn is_right_to_left(text: Str) -> Bool {
+  first = text.chars.first_where(c => unicode.is_letter(c) and not unicode.is_default_ignorable(c))
+  first is some(letter) and is_in_right_to_left_block(letter)
+}
+
+// Unicode sets these blocks aside for the alphabets that are written from right to left.
+table is_in_right_to_left_block(letter: Char) -> Bool {
+  '\u{590}'..='\u{8ff}' or '\u{fb1d}'..='\u{fdff}' or '\u{fe70}'..='\u{feff}' => true
+  '\u{10800}'..='\u{10fff}' or '\u{1e800}'..='\u{1efff}' => true
+  else => false
 }
