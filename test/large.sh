@@ -45,6 +45,12 @@ expect_answers "$size" > summary
 awk '{ print "warning: the clue on line", NR, "gives away", toupper($1) }' list > expected
 tail -n +2 summary | cmp - expected
 
+# So does each of these, which is in Hebrew and has an accent on every E.
+make_list etaoinsrhldc "$size" | awk '{ word = $1; gsub(/e/, "é", word); print $1, "מי", word "?" }' > hebrew
+"$PROGRAM" hebrew accented > summary
+tail -n +2 summary | cmp - expected
+test "$(grep -c "direction='rtl'" accented/puzzle.svg)" = "$size"
+
 # With an arrow on every answer, the comb is the same and needs no starter.
 mv out/answers.txt without_arrows
 expect_answers "$size" --arrows "$(seq -s , "$size")" > summary

@@ -34,3 +34,10 @@ test "$(grep -c '^SWARMS  \|^SMOKER  \|^BUZZED  \|^STICKY  ' august/answers.txt)
 cat june/answers.txt july/answers.txt august/answers.txt > all
 test "$(grep -c '' all)" = 57
 test -z "$(grep -v '^APIARY\|^WAGGLE\|^SWARMS\|^SMOKER\|^BUZZED\|^STICKY' all | sort | uniq -d)"
+
+# June's own answers, as the theme, give the comb that a list of just those words does.
+cut -c 1-6 june/answers.txt | tr A-Z a-z > theme
+sed 's/^/^/' theme | grep -f - "$examples/bank.txt" > short
+"$PROGRAM" short plain --rows 3,4,5,4,3 > summary
+"$PROGRAM" "$examples/bank.txt" themed --rows 3,4,5,4,3 --theme "$(paste -s -d , theme)" > summary
+cmp themed/key.svg plain/key.svg
