@@ -17,6 +17,10 @@ fn refusal(exit_code: u8, message: Str) -> CommandResult {
   CommandResult { exit_code, stderr: "honeycomb: {message}\n" }
 }
 
+fn has_saved_nothing() -> Bool {
+  ["puzzle.svg", "key.svg", "answers.txt"].all(name => read_file("out/{name}") is none)
+}
+
 fn saved(name: Str) -> Text { read_file(name) else panic("the file was saved") }
 
 // Also expects answers.txt to have the answers that a reader finds, with their clues, by number.
@@ -254,6 +258,17 @@ test "a bad list is refused" with scenarios {
   })
 }
 
+test "a heading row is a word and its clue, and a # after a clue is part of it" with scenarios {
+  with_list("Answer\tClue\nnectar\tSweet drink  # no answer yet\n", () => {
+    expect run_command("list out") == CommandResult {
+      stdout: "2 answers, 2 starter letters\nwarning: the clue on line 2 gives away ANSWER\n",
+    }
+
+    expect saved("out/answers.txt").lines().sorted()
+      == ["ANSWER  Clue", "NECTAR  Sweet drink # no answer yet"]
+  })
+}
+
 test "two words with one clue are refused, and nothing is saved" with scenarios {
   with_list("summer  Time of year\nautumn  Time of year\nnectar  Sweet drink\n", () => {
     expect run_command(each("list out", "list out --rows 1"))
@@ -463,6 +478,7 @@ test "a word that fits nowhere is named" with scenarios {
   with_list("nectar Drink\nfizzly Sparkling\ndrones Males\n", () => {
     expect run_command("list out")
       == refusal(1, "found no place where FIZZLY shares a letter with the comb")
+    expect has_saved_nothing()
   })
 }
 
@@ -475,6 +491,7 @@ test "the list is never saved over" with scenarios {
     expect run_command("{name} out")
       == refusal(2, "{culprit} would be saved over the list of words")
     expect saved(name) == pair_list
+    expect Output.all.all(other => other == output or read_file("out/{other.file}") is none)
   })
 }
 
@@ -535,7 +552,22 @@ test "each bad word to avoid is named with its file and line" with scenarios {
     }
 
     expect run_command("list out --avoid x") == refusal(2, "\"x\": no such file or folder")
-    expect read_file("out/answers.txt") is none
+
+    write_file("old.txt", "# May\nnectar\n\nbeehive  Home\n")
+    expect run_command("list out --avoid old.txt")
+      == refusal(1, "old.txt: line 4: \"beehive\" isn't a word of six letters")
+    expect has_saved_nothing()
+  })
+}
+
+test "a word is avoided only if it's the first on its line, and has its accents" with scenarios {
+  with_list("pollen  Gold dust\néclair  Eclair, a cream pastry\n", () => {
+    write_file("old.txt", "ECLAIR\npollen éclair\n")
+    expect run_command("list out --avoid old.txt") == CommandResult {
+      stdout: "1 answer, 2 starter letters\nwarning: the clue on line 2 gives away ÉCLAIR\n",
+    }
+
+    expect saved("out/answers.txt") == "ÉCLAIR  Eclair, a cream pastry\n"
   })
 }
 
@@ -551,6 +583,15 @@ test "avoided words don't count toward the rows" with scenarios {
     write_file("old", "nectar")
     expect run_command("list out --avoid old --rows 3")
       == refusal(1, "those rows take 3 words, and the list has 2 after --avoid")
+    expect has_saved_nothing()
+  })
+}
+
+test "too few words are counted after --avoid, even if it kept none out" with scenarios {
+  with_list(small_bank, () => {
+    write_file("empty", "")
+    expect run_command("list out --avoid empty --count 4")
+      == refusal(1, "that count takes 4 words, and the list has 3 after --avoid")
   })
 }
 
@@ -715,6 +756,7 @@ test "a count that can't be met is refused" with scenarios {
       == refusal(1, "that count takes 9223372036854775807 words, and the list has 3")
     expect run_command("list out --count 3 --avoid old")
       == refusal(1, "that count takes 3 words, and the list has 2 after --avoid")
+    expect has_saved_nothing()
   })
 }
 
@@ -730,6 +772,8 @@ test "if no comb of that count is found, the theme words with no place are named
       "honeycomb: found no place for theme word STICKY",
       "honeycomb: found no comb of 2 {advice}",
     ]
+
+    expect has_saved_nothing()
   })
 }
 

@@ -41,3 +41,13 @@ sed 's/^/^/' theme | grep -f - "$examples/bank.txt" > short
 "$PROGRAM" short plain --rows 3,4,5,4,3 > summary
 "$PROGRAM" "$examples/bank.txt" themed --rows 3,4,5,4,3 --theme "$(paste -s -d , theme)" > summary
 cmp themed/key.svg plain/key.svg
+
+# A list that's a link inside the folder, to a file outside it, is refused. The file itself isn't.
+mkdir linked
+ln -s ../short linked/list
+status=0
+"$PROGRAM" linked/list linked 2> complaint || status=$?
+test "$status" = 2
+grep -q 'access is denied' complaint
+test "$(ls linked)" = list
+"$PROGRAM" short linked > summary
