@@ -7,7 +7,6 @@ import ./shape { Shape }
 import ./words { Entry, Word }
 
 pub type FillError =
-  | too_few_words(needed: Int, found: Int)
   | impossible  // every way was tried
   | gave_up
 
@@ -34,7 +33,7 @@ pub fn fill_comb(
   effort: Int = usual_effort,
   theme: Set<Word> = Set(),
 ) -> Comb {
-  require theme.size <= outline.size()
+  require theme.size <= outline.size() <= entries.size
 
   // Each answer is a word of the list, with its own clue.
   claim if succeeds {
@@ -49,8 +48,6 @@ pub fn fill_comb(
       }
     }
   }
-
-  if outline.size() > entries.size { fail FillError.too_few_words(outline.size(), entries.size) }
 
   // Steering toward the theme words helps when they're few, but with many it can miss a comb that
   // a plain search finds at once. If they fill the rows, no other word is of any use.

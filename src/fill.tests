@@ -45,7 +45,6 @@ test "the only three words that close a triangle are found" {
 
 test "a search that fails says whether it tried everything" {
   hive = words.parse_list(samples.hive_list)
-  expect filled(hive, "10,10") fails :too_few_words(20, 19)
   expect filled(hive[..7], "2,3,2") fails :impossible
   expect filled(hive[..7], "2,3,2", effort: 1) fails :gave_up
 }

@@ -11,9 +11,8 @@ import ./words { Entry, Word }
 // The words that no place was found for.
 pub data LeftOver { words: List<Word> }
 
-pub type CountError =
-  | too_few_words(needed: Int, found: Int)
-  | no_comb(count: Int, unplaced: List<Word>)  // the theme words that found no place
+// No comb of `count` answers was found. `unplaced` has the theme words that found no place.
+pub data NoComb { count: Int, unplaced: List<Word> }
 
 // A comb of `count` answers. It has every required word, and any others make up the number.
 data Goal { count: Int, is_required: List<Bool> }
@@ -55,7 +54,7 @@ pub fn grow_to_count(
   edit rng: Rng,
   effort: Int = usual_effort,
 ) -> Comb {
-  require 1 <= count and theme.size <= count
+  require 1 <= count <= entries.size and theme.size <= count
 
   // Each answer is a word of the list, with its own clue.
   claim if succeeds {
@@ -71,15 +70,13 @@ pub fn grow_to_count(
     }
   }
 
-  if count > entries.size { fail CountError.too_few_words(count, entries.size) }
-
   goal = Goal { count, is_required: entries.map(entry => theme.has(entry.word)) }
   best = search(entries, goal, edit rng, effort)
   left_out = best.unused_words().filter(word => theme.has(word))
   if best.placed.size != count or not left_out.is_empty() {
     // A word that no other could be joined to hasn't found a place either.
     unplaced = if best.placed.size == 1 { theme.keys() } else { left_out }
-    fail CountError.no_comb(count, unplaced.sorted())
+    fail NoComb { count, unplaced: unplaced.sorted() }
   }
 
   best.to_comb()

@@ -167,7 +167,7 @@ test "a theme word that fits nowhere is the one that's named" {
     seed: each(1..=3),
     effort: 10_000,
   ) catch error {
-    expect error == :no_comb(count, [stranger.word])
+    expect error == NoComb { count, unplaced: [stranger.word] }
     return
   }
 

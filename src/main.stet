@@ -10,7 +10,7 @@ import ./giveaways { Giveaway }
 import ./grow
 import ./page
 import ./puzzle { Puzzle }
-import ./selection
+import ./selection { Request, Room }
 import ./shape { Shape }
 import ./theme { Theme }
 import ./words { Word }
@@ -44,8 +44,10 @@ fn Options.theme_words(self) -> Set<Word> {
   Set.of(@themes.flat_map(given => given.words))
 }
 
-// The number of answers, if one was asked for.
-fn Options.room(self) -> Int? { @rows?.size() else @count }
+fn Options.room(self) -> Room? {
+  if @rows is some(outline) { return Room { size: outline.size(), set_by: :rows } }
+  Room { size: try @count, set_by: :count }
+}
 
 type SavedOver { output: Text, input: Text }
 type BadWordsToAvoid { messages: List<Text> }
@@ -145,13 +147,19 @@ fn run(options: Options) {
   }
 
   listed = words.parse_list(io.read_text(list))
-  theme_words = options.theme_words()
-  entries = selection.available(listed, read_avoided(options.avoid), theme_words, options.room())
+  request = Request {
+    theme: options.theme_words(),
+    avoided: read_avoided(options.avoid),
+    has_avoid_files: not options.avoid.is_empty(),
+    room: options.room(),
+  }
+
+  entries = selection.available(listed, request)
   var rng = random.new(options.seed)
   filled = if options.rows is some(outline) {
-    fill.fill_comb(entries, outline, rng, theme: theme_words)
+    fill.fill_comb(entries, outline, rng, theme: request.theme)
   } else if options.count is some(count) {
-    grow.grow_to_count(entries, count, theme_words, edit rng)
+    grow.grow_to_count(entries, count, request.theme, edit rng)
   } else {
     grow.grow_comb(entries, edit rng)
   }
@@ -242,25 +250,16 @@ fn summary(made: Puzzle) -> Text {
   "{answers}, {starters}, {made.arrows.size.with_noun("arrow", "arrows")}"
 }
 
-// `list_note` follows the number of words in the list.
-fn explain(error: fill.FillError, list_note: Str = "") -> Text {
+fn explain(error: fill.FillError) -> Text {
   match error {
-    :too_few_words(needed, found) =>
-      "those rows take {needed} words, and the list has {found}{list_note}"
     :impossible => "these words can't fill those rows; add words, or ask for a smaller comb"
     :gave_up => "gave up on filling those rows; add words, or try a smaller comb or another seed"
   }
 }
 
-fn explain_count(error: grow.CountError, list_note: Str) -> List<Text> {
-  match error {
-    :too_few_words(needed, found) => [
-      "that count takes {needed} words, and the list has {found}{list_note}",
-    ]
-    :no_comb(count, unplaced) => unplaced.map(
-      word => "found no place for theme word {words.text_of(word)}"
-    ) + ["found no comb of {count} answers; add words, or try another count or seed"]
-  }
+fn explain_count(error: grow.NoComb) -> List<Text> {
+  error.unplaced.map(word => "found no place for theme word {words.text_of(word)}")
+    + ["found no comb of {error.count} answers; add words, or try another count or seed"]
 }
 
 fn report(exit_code: u8, messages: [Text]) -> u8 {
@@ -270,7 +269,6 @@ fn report(exit_code: u8, messages: [Text]) -> u8 {
 
 fn main() -> u8 {
   options = cli.read<Options>("honeycomb") catch e { return cli.report(e) }
-  list_note = if options.avoid.is_empty() { "" } else { " after --avoid" }
   run(options) catch e {
     return match e {
       words.ListError(:empty) => report(1, ["the list has no words"])
@@ -283,8 +281,8 @@ fn main() -> u8 {
           word => "found no place where {words.text_of(word)} shares a letter with the comb"
         ),
       )
-      fill.FillError(error) => report(1, [explain(error, list_note)])
-      grow.CountError(error) => report(1, explain_count(error, list_note))
+      fill.FillError(error) => report(1, [explain(error)])
+      grow.NoComb(error) => report(1, explain_count(error))
       clue_numbers.NoSuchAnswer(error) => report(1, [error.message()])
       SavedOver(clash) => report(2, ["{clash.output} would be saved over {clash.input}"])
       io.Error(error) => report(2, ["{error}"])

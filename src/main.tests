@@ -204,7 +204,7 @@ test "a full disk leaves the old puzzle with its key and answers"
   expect Fs.files == disk_with_old_puzzle().files
 }
 
-type Room = Int where 0 <= it <= 31
+type FreeBytes = Int where 0 <= it <= 31
 type Obstacle = nothing | read_only | folder | link_to_other
 
 fn obstruct(name: Str, other: Path, obstacle: Obstacle) {
@@ -218,7 +218,7 @@ fn obstruct(name: Str, other: Path, obstacle: Obstacle) {
 }
 
 test "whatever is in the way, a save replaces all three files or changes nothing" (
-  room: Room,
+  room: FreeBytes,
   obstacle: Obstacle,
   blocked: Output,
 ) with Fs, Disk, FileInfo, FileControl = disk_with_old_puzzle() {
