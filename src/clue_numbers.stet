@@ -27,8 +27,8 @@ pub ClueNumbers is FromText {
 
 pub data NoSuchAnswer { highest: Nat, last: Size }
 
-pub fn NoSuchAnswer.message(self) -> Text {
-  "there's no answer {@highest}, since the comb has {@last}"
+pub fn NoSuchAnswer.messages(self) -> List<Text> {
+  ["there's no answer {@highest}, since the comb has {@last}"]
 }
 
 // The numbers, once each, for a comb whose last answer is `last`.

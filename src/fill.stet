@@ -10,6 +10,13 @@ pub type FillError =
   | impossible  // every way was tried
   | gave_up
 
+pub fn FillError.messages(self) -> List<Text> {
+  match self {
+    :impossible => ["these words can't fill those rows; add words, or ask for a smaller comb"]
+    :gave_up => ["gave up on filling those rows; add words, or try a smaller comb or another seed"]
+  }
+}
+
 // The dead ends to put up with, times the number of words, since each costs more in a longer list.
 const usual_effort = 100_000_000
 

@@ -49,6 +49,11 @@ test "a search that fails says whether it tried everything" {
   expect filled(hive[..7], "2,3,2", effort: 1) fails :gave_up
 }
 
+test "a search that gave up isn't called impossible" {
+  expect FillError.gave_up.messages()
+    == ["gave up on filling those rows; add words, or try a smaller comb or another seed"]
+}
+
 // Tries every word at every site.
 fn can_fill(sites: [Site], unused: [Entry], theme: [Entry], circles: [Circle]) -> Bool {
   if model.ways_to_enter(circles, Map()).is_empty() { return false }

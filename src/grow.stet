@@ -11,8 +11,17 @@ import ./words { Entry, Word }
 // The words that no place was found for.
 pub data LeftOver { words: List<Word> }
 
+pub fn LeftOver.messages(self) -> List<Text> {
+  @words.map(word => "found no place where {words.text_of(word)} shares a letter with the comb")
+}
+
 // No comb of `count` answers was found. `unplaced` has the theme words that found no place.
 pub data NoComb { count: Int, unplaced: List<Word> }
+
+pub fn NoComb.messages(self) -> List<Text> {
+  @unplaced.map(word => "found no place for theme word {words.text_of(word)}")
+    + ["found no comb of {@count} answers; add words, or try another count or seed"]
+}
 
 // A comb of `count` answers. It has every required word, and any others make up the number.
 data Goal { count: Int, is_required: List<Bool> }

@@ -50,7 +50,15 @@ fn Options.room(self) -> Room? {
 }
 
 type SavedOver { output: Text, input: Text }
-type BadWordsToAvoid { messages: List<Text> }
+
+fn SavedOver.messages(self) -> List<Text> { ["{@output} would be saved over {@input}"] }
+
+// Each bad line comes with the name of its file.
+type BadWordsToAvoid { lines: List<(Text, words.BadLine)> }
+
+fn BadWordsToAvoid.messages(self) -> List<Text> {
+  @lines.map(((file, line)) => "{file}: {line.message()}")
+}
 
 const ordinary_file = file_changes.SaveOptions { mode: 0o666 }
 
@@ -195,7 +203,7 @@ fn read_avoided(files: [cli.File]) -> Set<Word> {
     }
   }
 
-  var avoided = Set<Word>(), messages = List<Text>()
+  var avoided = Set<Word>(), bad_lines = List<(Text, words.BadLine)>()
   for file in files {
     invariant every io.read_text(_, _) returned text {
       if words.parse_first_words(text) returns parsed { avoided.has_all(parsed.words) }
@@ -203,10 +211,10 @@ fn read_avoided(files: [cli.File]) -> Set<Word> {
 
     found = words.parse_first_words(io.read_text(file.path()))
     avoided.add_all(found.words)
-    for line in found.bad_lines { messages.push("{file.text()}: {line.message()}") }
+    for line in found.bad_lines { bad_lines.push((file.text(), line)) }
   }
 
-  if not messages.is_empty() { fail BadWordsToAvoid { messages } }
+  if not bad_lines.is_empty() { fail BadWordsToAvoid { lines: bad_lines } }
   avoided
 }
 
@@ -250,18 +258,6 @@ fn summary(made: Puzzle) -> Text {
   "{answers}, {starters}, {made.arrows.size.with_noun("arrow", "arrows")}"
 }
 
-fn explain(error: fill.FillError) -> Text {
-  match error {
-    :impossible => "these words can't fill those rows; add words, or ask for a smaller comb"
-    :gave_up => "gave up on filling those rows; add words, or try a smaller comb or another seed"
-  }
-}
-
-fn explain_count(error: grow.NoComb) -> List<Text> {
-  error.unplaced.map(word => "found no place for theme word {words.text_of(word)}")
-    + ["found no comb of {error.count} answers; add words, or try another count or seed"]
-}
-
 fn report(exit_code: u8, messages: [Text]) -> u8 {
   for message in messages { io.print_error("honeycomb: {message}") }
   exit_code
@@ -271,20 +267,14 @@ fn main() -> u8 {
   options = cli.read<Options>("honeycomb") catch e { return cli.report(e) }
   run(options) catch e {
     return match e {
-      words.ListError(:empty) => report(1, ["the list has no words"])
-      words.ListError(:bad_lines(lines)) => report(1, lines.map(line => line.message()))
-      BadWordsToAvoid(bad) => report(1, bad.messages)
+      words.ListError(error) => report(1, error.messages())
+      BadWordsToAvoid(error) => report(1, error.messages())
       selection.SelectionError(error) => report(1, error.messages())
-      grow.LeftOver(left) => report(
-        1,
-        left.words.map(
-          word => "found no place where {words.text_of(word)} shares a letter with the comb"
-        ),
-      )
-      fill.FillError(error) => report(1, [explain(error)])
-      grow.NoComb(error) => report(1, explain_count(error))
-      clue_numbers.NoSuchAnswer(error) => report(1, [error.message()])
-      SavedOver(clash) => report(2, ["{clash.output} would be saved over {clash.input}"])
+      fill.FillError(error) => report(1, error.messages())
+      grow.LeftOver(error) => report(1, error.messages())
+      grow.NoComb(error) => report(1, error.messages())
+      clue_numbers.NoSuchAnswer(error) => report(1, error.messages())
+      SavedOver(error) => report(2, error.messages())
       io.Error(error) => report(2, ["{error}"])
     }
   }

@@ -146,11 +146,6 @@ test "rows that can't be filled are refused" with scenarios {
   })
 }
 
-test "a search that gave up isn't called impossible" {
-  expect explain(:gave_up)
-    == "gave up on filling those rows; add words, or try a smaller comb or another seed"
-}
-
 test "the seed picks the puzzle, and mending a clue doesn't change it" with scenarios {
   with_list(pair_list, () => {
     _ = run_command("list a --seed 7")

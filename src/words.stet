@@ -210,3 +210,10 @@ pub fn BadLine.message(self) -> Text {
 
   "line {@number}: {problem}"
 }
+
+pub fn ListError.messages(self) -> List<Text> {
+  match self {
+    :empty => ["the list has no words"]
+    :bad_lines(lines) => lines.map(line => line.message())
+  }
+}

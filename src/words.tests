@@ -6,7 +6,7 @@ fn read_back(text: Str) -> List<Text> {
 }
 
 fn complaints(text: Str) -> List<Text> {
-  _ = parse_list(text) catch ListError.bad_lines(lines) { return lines.map(line => line.message()) }
+  _ = parse_list(text) catch error { return error.messages() }
   []
 }
 
