@@ -1,10 +1,10 @@
 // The command: reads the editor's list, makes the puzzle, and saves it with its key and answers.
+part saving
+
 import cli
-import file_changes
 import io
 import random
 import ./clue_numbers { ClueNumbers }
-import ./comb { Comb }
 import ./fill
 import ./giveaways { Giveaway }
 import ./grow
@@ -49,18 +49,12 @@ fn Options.room(self) -> Room? {
   Room { size: try @count, set_by: :count }
 }
 
-type SavedOver { output: Text, input: Text }
-
-fn SavedOver.messages(self) -> List<Text> { ["{@output} would be saved over {@input}"] }
-
 // Each bad line comes with the name of its file.
 type BadWordsToAvoid { lines: List<(Text, words.BadLine)> }
 
 fn BadWordsToAvoid.messages(self) -> List<Text> {
   @lines.map(((file, line)) => "{file}: {line.message()}")
 }
-
-const ordinary_file = file_changes.SaveOptions { mode: 0o666 }
 
 spec fn is_theme_word(word: Word, options: Options) -> Bool {
   any given in options.themes { given.words.has(word) }
@@ -78,11 +72,11 @@ spec fn is_kept_out(word: Word, avoided: Set<Word>, options: Options) -> Bool {
 
 fn run(options: Options) {
   // What goes to be saved is one puzzle, its own key and its own answers, each in its place.
-  claim before save(_, puzzle_svg, key_svg, answers_txt) {
+  claim before save(_, contents) {
     any Puzzle.new(_, _, _) returned made {
-      page.render(made: made, sheet: :puzzle) returned puzzle_svg
-        and page.render(made: made, sheet: :key) returned key_svg
-        and answers_txt == record_of(made.comb)
+      page.render(made: made, sheet: :puzzle) returned contents.puzzle_svg
+        and page.render(made: made, sheet: :key) returned contents.key_svg
+        and contents.answers_txt == record_of(made.comb)
     }
   }
 
@@ -174,23 +168,13 @@ fn run(options: Options) {
 
   arrows = clue_numbers.up_to(filled.answers.size, options.arrows.flat_map(given => given.numbers))
   made = Puzzle(filled, arrows)
-  save(
-    folder,
-    page.render(made, :puzzle, options.title),
-    page.render(made, :key, options.title),
-    record_of(made.comb),
-  )
+  save(folder, Contents {
+    puzzle_svg: page.render(made, :puzzle, options.title),
+    key_svg: page.render(made, :key, options.title),
+    answers_txt: record_of(made.comb),
+  })
+
   print_report(made, giveaways.find(made.comb, options.title))
-}
-
-fn refuse_to_save_over(input: Path, input_name: Str, folder: Path) {
-  if io.is_same_file(input, "{folder}/puzzle.svg") or io.is_same_file(input, "{folder}/key.svg") {
-    fail SavedOver { output: "a picture", input: input_name }
-  }
-
-  if io.is_same_file(input, "{folder}/answers.txt") {
-    fail SavedOver { output: "answers.txt", input: input_name }
-  }
 }
 
 fn read_avoided(files: [cli.File]) -> Set<Word> {
@@ -218,11 +202,6 @@ fn read_avoided(files: [cli.File]) -> Set<Word> {
   avoided
 }
 
-// A line for each answer, in number order. It can be read back as a list.
-fn record_of(filled: Comb) -> Text {
-  filled.answers.map(answer => "{words.text_of(answer.entry.word)}  {answer.entry.clue}\n").join("")
-}
-
 spec fn report_of(made: Puzzle, found: [Giveaway]) -> [u8] {
   "{summary(made)}\n".bytes + found.flat_map(giveaway => "{giveaway.warning()}\n".bytes)
 }
@@ -232,23 +211,6 @@ fn print_report(made: Puzzle, found: [Giveaway]) {
 
   Console.print(summary(made))
   for giveaway in found { Console.print(giveaway.warning()) }
-}
-
-// All three files are written in full before anything old is touched. Then the old key and answers
-// go first and the new ones come last, so that a run that's cut short can't leave either beside
-// another puzzle.
-fn save(path: Path, puzzle_svg: Str, key_svg: Str, answers_txt: Str) {
-  folder = io.Folder.open_or_create(path)
-  _lock = folder.lock()
-  file_changes.save_many((edit solution_batch) => {
-    solution_batch.stage(folder, "key.svg", ordinary_file, add => add(key_svg))
-    solution_batch.stage(folder, "answers.txt", ordinary_file, add => add(answers_txt))
-    file_changes.save_many((edit puzzle_batch) => {
-      puzzle_batch.stage(folder, "puzzle.svg", ordinary_file, add => add(puzzle_svg))
-      folder.remove("answers.txt")
-      folder.remove("key.svg")
-    })
-  })
 }
 
 fn summary(made: Puzzle) -> Text {

@@ -164,15 +164,24 @@ test "two runs at once leave a puzzle with its own key and answers" with scenari
   })
 }
 
-table Output | file: Str {
-  puzzle     | "puzzle.svg"
-  key        | "key.svg"
-  answers    | "answers.txt"
+// The tests spell out the names for themselves.
+table SavedFile | file: Str {
+  puzzle        | "puzzle.svg"
+  key           | "key.svg"
+  answers       | "answers.txt"
+}
+
+const all_new = Contents { puzzle_svg: "new", key_svg: "new", answers_txt: "new" }
+
+const each_new = Contents {
+  puzzle_svg: "new puzzle",
+  key_svg: "new key",
+  answers_txt: "new answers",
 }
 
 fn disk_with_old_puzzle() -> FakeDisk {
   var disk = FakeDisk.new()
-  for output in Output.all { disk.files["out/{output.file}"] = copy "old".bytes }
+  for output in SavedFile.all { disk.files["out/{output.file}"] = copy "old".bytes }
   disk
 }
 
@@ -184,7 +193,7 @@ test "whatever fails, a key or answers.txt is never left beside another puzzle"
     }),
     () => {
       simulate(() => sim.with_crashes(() => {
-        save("out", "new", "new", "new") catch _ {}
+        save("out", all_new) catch _ {}
       }))
 
       Disk.restart(Sim.below(9))
@@ -195,7 +204,7 @@ test "whatever fails, a key or answers.txt is never left beside another puzzle"
 test "a full disk leaves the old puzzle with its key and answers"
     with Fs, Disk, FileInfo, FileControl = disk_with_old_puzzle() {
   Fs.free_bytes = 0
-  expect save("out", "new puzzle", "new key", "new answers") fails io.Error { reason: :full, .. }
+  expect save("out", each_new) fails io.Error { reason: :full, .. }
   expect Fs.files == disk_with_old_puzzle().files
 }
 
@@ -215,12 +224,12 @@ fn obstruct(name: Str, other: Path, obstacle: Obstacle) {
 test "whatever is in the way, a save replaces all three files or changes nothing" (
   room: FreeBytes,
   obstacle: Obstacle,
-  blocked: Output,
+  blocked: SavedFile,
 ) with Fs, Disk, FileInfo, FileControl = disk_with_old_puzzle() {
   obstruct(blocked.file, other: if blocked is :puzzle { "key.svg" } else { "puzzle.svg" }, obstacle)
   Fs.free_bytes = room
   before = copy Fs.files
-  save("out", "new puzzle", "new key", "new answers") catch _ {
+  save("out", each_new) catch _ {
     expect Fs.files == before
     expect obstacle is not :nothing
       or room < "new puzzle".size + "new key".size + "new answers".size
@@ -228,16 +237,16 @@ test "whatever is in the way, a save replaces all three files or changes nothing
   }
 
   expect io.list_names("out") == ["answers.txt", "key.svg", "puzzle.svg"]
-  for output in Output.all {
+  for output in SavedFile.all {
     expect io.read_text("out/{output.file}") == "new {output.name}"
   }
 }
 
 test "a file that was made private stays private"
     with Fs, Disk, FileInfo, FileControl = disk_with_old_puzzle() {
-  name = each(Output.all).file
+  name = each(SavedFile.all).file
   file_details.chmod("out/{name}", 0o600)
-  save("out", "new", "new", "new")
+  save("out", all_new)
   expect file_details.metadata("out/{name}", follow: true)?.mode == 0o600
 }
 
@@ -478,7 +487,7 @@ test "a word that fits nowhere is named" with scenarios {
 }
 
 test "the list is never saved over" with scenarios {
-  output = each(Output.all)
+  output = each(SavedFile.all)
   name = "out/{output.file}"
   culprit = if output is :answers { "answers.txt" } else { "a picture" }
   with_list("", () => {
@@ -486,7 +495,7 @@ test "the list is never saved over" with scenarios {
     expect run_command("{name} out")
       == refusal(2, "{culprit} would be saved over the list of words")
     expect saved(name) == pair_list
-    expect Output.all.all(other => other == output or read_file("out/{other.file}") is none)
+    expect SavedFile.all.all(other => other == output or read_file("out/{other.file}") is none)
   })
 }
 
@@ -522,7 +531,7 @@ test "avoiding words is the same as commenting out their lines" with scenarios {
     )
     ran = run_command("list a --avoid old {options}")
     expect ran.exit_code == 0 and ran == run_command("edited b {options}")
-    for output in Output.all { expect saved("a/{output.file}") == saved("b/{output.file}") }
+    for output in SavedFile.all { expect saved("a/{output.file}") == saved("b/{output.file}") }
   })
 }
 
@@ -674,7 +683,7 @@ test "theme words that fill the rows give the comb that a list of just those wor
     expect run_command("short plain --rows 3,4,5,4,3").exit_code == 0
     expect run_command("list out --rows 3,4,5,4,3 --theme {june_answers}")
       == CommandResult { stdout: "19 answers, 0 starter letters\n" }
-    for output in Output.all {
+    for output in SavedFile.all {
       expect saved("out/{output.file}") == saved("plain/{output.file}")
     }
   })
