@@ -1,70 +1,19 @@
 // The command: reads the editor's list, makes the puzzle, and saves it with its key and answers.
-part saving
+part avoiding, saving
 
 import cli
 import io
 import random
-import ./clue_numbers { ClueNumbers }
+import ./clue_numbers
 import ./fill
-import ./giveaways { Giveaway }
+import ./giveaways
 import ./grow
+import ./options { Options, is_named_for_arrow, is_theme_word }
 import ./page
 import ./puzzle { Puzzle }
-import ./selection { Request, Room }
-import ./shape { Shape }
-import ./theme { Theme }
+import ./report { report_of }
+import ./selection { Request }
 import ./words { Word }
-
-// Makes a honeycomb crossword, and saves it as puzzle.svg, key.svg and answers.txt.
-data Options {
-  list: cli.File,  // a six-letter word and its clue on each line
-  folder: cli.File,  // where to save the three files
-  rows: Shape?,  // pick words for a regular comb, such as 3,4,3
-  count: Count?,  // pick this many words for an irregular comb
-  themes: List<Theme>,  // words that must be in the comb, even if they're avoided
-  avoid: List<cli.File>,  // keep out the first word of each line, as in an earlier answers.txt
-  arrows: List<ClueNumbers>,  // show on the puzzle where these answers begin, and how they run
-  title: Text = "Words Around the Honeycomb",  // the heading of both pages
-  seed: Int = 1,  // another number gives another puzzle
-} where rows is none or count is none, "--rows and --count can't be given together"
-
-type Count = Int where it >= 1
-
-Options is cli.Cli {
-  list as "WORDS",
-  folder as "FOLDER",
-  themes as "--theme WORD,WORD",
-  avoid as "--avoid FILE",
-  arrows as "--arrows N,N"
-}
-
-fn Options.theme_words(self) -> Set<Word> {
-  claim every word: Word { result.has(word) == is_theme_word(word, self) }
-
-  Set.of(@themes.flat_map(given => given.words))
-}
-
-fn Options.room(self) -> Room? {
-  if @rows is some(outline) { return Room { size: outline.size(), set_by: :rows } }
-  Room { size: try @count, set_by: :count }
-}
-
-// Each bad line comes with the name of its file.
-type BadWordsToAvoid { lines: List<(Text, words.BadLine)> }
-
-fn BadWordsToAvoid.messages(self) -> List<Text> {
-  @lines.map(((file, line)) => "{file}: {line.message()}")
-}
-
-spec fn is_theme_word(word: Word, options: Options) -> Bool {
-  any given in options.themes { given.words.has(word) }
-}
-
-spec fn is_named_for_arrow(number: Int, options: Options) -> Bool {
-  any given in options.arrows {
-    any named in given.numbers { named.value() == number }
-  }
-}
 
 spec fn is_kept_out(word: Word, avoided: Set<Word>, options: Options) -> Bool {
   avoided.has(word) and not is_theme_word(word, options)
@@ -174,53 +123,10 @@ fn run(options: Options) {
     answers_txt: record_of(made.comb),
   })
 
-  print_report(made, giveaways.find(made.comb, options.title))
+  report.print(made, giveaways.find(made.comb, options.title))
 }
 
-fn read_avoided(files: [cli.File]) -> Set<Word> {
-  // Every file is read, and none of the words that are found in it is lost.
-  claim if succeeds { io.read_text.calls.size == files.size }
-  claim before io.read_text(path, _) { identical(path, files[io.read_text.calls.size].path()) }
-  claim if succeeds {
-    every io.read_text(_, _) returned text {
-      if words.parse_first_words(text) returns parsed { result.has_all(parsed.words) }
-    }
-  }
-
-  var avoided = Set<Word>(), bad_lines = List<(Text, words.BadLine)>()
-  for file in files {
-    invariant every io.read_text(_, _) returned text {
-      if words.parse_first_words(text) returns parsed { avoided.has_all(parsed.words) }
-    }
-
-    found = words.parse_first_words(io.read_text(file.path()))
-    avoided.add_all(found.words)
-    for line in found.bad_lines { bad_lines.push((file.text(), line)) }
-  }
-
-  if not bad_lines.is_empty() { fail BadWordsToAvoid { lines: bad_lines } }
-  avoided
-}
-
-spec fn report_of(made: Puzzle, found: [Giveaway]) -> [u8] {
-  "{summary(made)}\n".bytes + found.flat_map(giveaway => "{giveaway.warning()}\n".bytes)
-}
-
-fn print_report(made: Puzzle, found: [Giveaway]) {
-  claim io.printed() == report_of(made, found)
-
-  Console.print(summary(made))
-  for giveaway in found { Console.print(giveaway.warning()) }
-}
-
-fn summary(made: Puzzle) -> Text {
-  answers = made.comb.answers.size.with_noun("answer", "answers")
-  starters = made.starters.size.with_noun("starter letter", "starter letters")
-  if made.arrows.is_empty() { return "{answers}, {starters}" }
-  "{answers}, {starters}, {made.arrows.size.with_noun("arrow", "arrows")}"
-}
-
-fn report(exit_code: u8, messages: [Text]) -> u8 {
+fn complain(exit_code: u8, messages: [Text]) -> u8 {
   for message in messages { io.print_error("honeycomb: {message}") }
   exit_code
 }
@@ -229,15 +135,15 @@ fn main() -> u8 {
   options = cli.read<Options>("honeycomb") catch e { return cli.report(e) }
   run(options) catch e {
     return match e {
-      words.ListError(error) => report(1, error.messages())
-      BadWordsToAvoid(error) => report(1, error.messages())
-      selection.SelectionError(error) => report(1, error.messages())
-      fill.FillError(error) => report(1, error.messages())
-      grow.LeftOver(error) => report(1, error.messages())
-      grow.NoComb(error) => report(1, error.messages())
-      clue_numbers.NoSuchAnswer(error) => report(1, error.messages())
-      SavedOver(error) => report(2, error.messages())
-      io.Error(error) => report(2, ["{error}"])
+      words.ListError(error) => complain(1, error.messages())
+      BadWordsToAvoid(error) => complain(1, error.messages())
+      selection.SelectionError(error) => complain(1, error.messages())
+      fill.FillError(error) => complain(1, error.messages())
+      grow.LeftOver(error) => complain(1, error.messages())
+      grow.NoComb(error) => complain(1, error.messages())
+      clue_numbers.NoSuchAnswer(error) => complain(1, error.messages())
+      SavedOver(error) => complain(2, error.messages())
+      io.Error(error) => complain(2, ["{error}"])
     }
   }
 
