@@ -13,8 +13,12 @@ fn with_list(list: Str, scene: fn()) {
   scenarios.run(main, autostart: false, files: [("list", list)], scene)
 }
 
-fn refusal(exit_code: u8, message: Str) -> CommandResult {
-  CommandResult { exit_code, stderr: "honeycomb: {message}\n" }
+fn printed(lines: [Str]) -> CommandResult {
+  CommandResult { stdout: lines.map(line => "{line}\n").join("") }
+}
+
+fn refusal(exit_code: u8, messages: [Str]) -> CommandResult {
+  CommandResult { exit_code, stderr: messages.map(message => "honeycomb: {message}\n").join("") }
 }
 
 fn has_saved_nothing() -> Bool {
@@ -34,8 +38,7 @@ fn solve_saved(list: Str, arrows: [Int] = []) -> List<Text> {
 
 test "two words make a puzzle" with scenarios {
   with_list(pair_list, () => {
-    expect run_command("list out --title May")
-      == CommandResult { stdout: "2 answers, 2 starter letters\n" }
+    expect run_command("list out --title May") == printed(["2 answers, 2 starter letters"])
     expect solve_saved(pair_list).sorted() == ["NECTAR", "POLLEN"]
     expect saved("out/puzzle.svg").contains(">May</text>")
     expect saved("out/key.svg").contains(">May</text>")
@@ -65,7 +68,7 @@ const accent_note = "Keep the accents: a letter with an accent is a different le
 test "the puzzle says that accents count, just before the last line of its instructions"
     with scenarios {
   with_list("entrée  Door of the hive\nnectar  Sweet drink\n", () => {
-    expect run_command("list out") == CommandResult { stdout: "2 answers, 2 starter letters\n" }
+    expect run_command("list out") == printed(["2 answers, 2 starter letters"])
     expect printout.read(saved("out/puzzle.svg")).notes()[2..]
       == [accent_note, "With the 2 letters given, the answers fit in just one way."]
     expect not saved("out/key.svg").contains("accent")
@@ -119,8 +122,7 @@ test "the puzzle speaks of accents just if one of its own answers has one" (
 test "a Hebrew clue and title read from right to left, on both sheets" with scenarios {
   (clue, title) = ("מי עושה דבש?", "מה בכוורת?")
   with_list("דבורים  {clue}\n", () => {
-    expect run_command("list out --title '{title}'")
-      == CommandResult { stdout: "1 answer, 2 starter letters\n" }
+    expect run_command("list out --title '{title}'") == printed(["1 answer, 2 starter letters"])
     expect solve_saved("דבורים  {clue}") == ["דבורים"]
     for (name, line) in [("puzzle", "{clue}"), ("key", "דבורים – {clue}")] {
       marks = printout.read(saved("out/{name}.svg")).image.marks
@@ -139,9 +141,9 @@ test "--rows picks words for a regular comb" with scenarios {
 test "rows that can't be filled are refused" with scenarios {
   with_list("nectar Drink\nfizzly Sparkling\n", () => {
     expect run_command("list out --rows 2,2147483647")
-      == refusal(1, "those rows take 2147483649 words, and the list has 2")
+      == refusal(1, ["those rows take 2147483649 words, and the list has 2"])
     expect run_command("list out --rows 2")
-      == refusal(1, "these words can't fill those rows; add words, or ask for a smaller comb")
+      == refusal(1, ["these words can't fill those rows; add words, or ask for a smaller comb"])
     expect run_command("list out --rows 0").exit_code == 2
   })
 }
@@ -252,21 +254,20 @@ test "a file that was made private stays private"
 
 test "a bad list is refused" with scenarios {
   with_list("", () => {
-    expect run_command("list out") == refusal(1, "the list has no words")
-    expect run_command("x out") == refusal(2, "\"x\": no such file or folder")
+    expect run_command("list out") == refusal(1, ["the list has no words"])
+    expect run_command("x out") == refusal(2, ["\"x\": no such file or folder"])
 
     write_file("list", "nectar\npollen\n")
     expect run_command("list out")
-      == refusal(1, "line 1: NECTAR has no clue\nhoneycomb: line 2: POLLEN has no clue")
-    expect read_file("out/puzzle.svg") is none
+      == refusal(1, ["line 1: NECTAR has no clue", "line 2: POLLEN has no clue"])
+    expect has_saved_nothing()
   })
 }
 
 test "a heading row is a word and its clue, and a # after a clue is part of it" with scenarios {
   with_list("Answer\tClue\nnectar\tSweet drink  # no answer yet\n", () => {
-    expect run_command("list out") == CommandResult {
-      stdout: "2 answers, 2 starter letters\nwarning: the clue on line 2 gives away ANSWER\n",
-    }
+    expect run_command("list out")
+      == printed(["2 answers, 2 starter letters", "warning: the clue on line 2 gives away ANSWER"])
 
     expect saved("out/answers.txt").lines().sorted()
       == ["ANSWER  Clue", "NECTAR  Sweet drink # no answer yet"]
@@ -276,25 +277,24 @@ test "a heading row is a word and its clue, and a # after a clue is part of it" 
 test "two words with one clue are refused, and nothing is saved" with scenarios {
   with_list("summer  Time of year\nautumn  Time of year\nnectar  Sweet drink\n", () => {
     expect run_command(each("list out", "list out --rows 1"))
-      == refusal(1, "line 2: AUTUMN has the same clue as line 1")
-    expect read_file("out/puzzle.svg") is none and read_file("out/key.svg") is none
+      == refusal(1, ["line 2: AUTUMN has the same clue as line 1"])
+    expect has_saved_nothing()
   })
 }
 
 test "a repeated clue is named among the other mistakes" with scenarios {
   list = "# Trees\nbee  Honey tree\nlinden  Honey tree\nnectar  Sweet drink\nacacia  HONEY   TREE\n"
   with_list(list, () => {
-    expect run_command("list out --rows 1") == CommandResult {
-      exit_code: 1,
-      stderr: "honeycomb: line 2: \"bee\" isn't a word of six letters\n"
-        + "honeycomb: line 5: ACACIA has the same clue as line 3\n",
-    }
+    expect run_command("list out --rows 1") == refusal(1, [
+      "line 2: \"bee\" isn't a word of six letters",
+      "line 5: ACACIA has the same clue as line 3",
+    ])
   })
 }
 
 test "two clues that differ only in their kind of apostrophe are refused" with scenarios {
   with_list("summer  Keeper's joy\nautumn  Keeper\u{2019}s joy\nnectar  Sweet drink\n", () => {
-    expect run_command("list out") == refusal(1, "line 2: AUTUMN has the same clue as line 1")
+    expect run_command("list out") == refusal(1, ["line 2: AUTUMN has the same clue as line 1"])
   })
 }
 
@@ -303,35 +303,28 @@ test "a word processor's quotes, dash and ellipsis don't make another clue" with
     + "autumn  the \u{201c}long\u{201d} days \u{2013} and nights\u{2026}\n"
   with_list(list, () => {
     expect run_command("list out --count 1")
-      == refusal(1, "line 3: AUTUMN has the same clue as line 1")
+      == refusal(1, ["line 3: AUTUMN has the same clue as line 1"])
   })
 }
 
 test "an accent or an apostrophe makes another clue, and each is printed as typed" with scenarios {
   list = "summer  Keeper's rosé\nautumn  Keeper\u{2019}s rose\nnectar  Keepers rose\n"
   with_list(list, () => {
-    expect run_command("list out") == CommandResult { stdout: "3 answers, 0 starter letters\n" }
+    expect run_command("list out") == printed(["3 answers, 0 starter letters"])
     expect solve_saved(list).size == 3
   })
 }
 
 test "a question mark makes another clue" with scenarios {
   with_list("summer  Time of year\nautumn  Time of year?\nnectar  Sweet drink\n", () => {
-    expect run_command("list out") == CommandResult { stdout: "3 answers, 0 starter letters\n" }
-  })
-}
-
-fn expect_printed(list: Str, options: Str, lines: [Str]) {
-  with_list(list, () => {
-    expect run_command("list out {options}") == CommandResult { stdout: lines.join("\n") + "\n" }
+    expect run_command("list out") == printed(["3 answers, 0 starter letters"])
   })
 }
 
 test "a clue that gives away its own answer is warned of, and printed as written" with scenarios {
   with_list("nectar  Sweet nectar of the gods\n", () => {
-    expect run_command("list out") == CommandResult {
-      stdout: "1 answer, 2 starter letters\nwarning: the clue on line 1 gives away NECTAR\n",
-    }
+    expect run_command("list out")
+      == printed(["1 answer, 2 starter letters", "warning: the clue on line 1 gives away NECTAR"])
 
     expect saved("out/puzzle.svg").contains(">Sweet nectar of the gods<")
   })
@@ -345,59 +338,69 @@ test "warnings come title first, then by line, then by first appearance" with sc
     keeper  One who may keep erasing the pol-len count
     flower  Pollen source
     """
-  expect_printed(list, `--title "The Keeper's Flowers"`, [
-    "3 answers, 3 starter letters",
-    "warning: the title gives away KEEPER",
-    "warning: the title gives away FLOWER",
-    "warning: the clue on line 2 gives away FLOWER",
-    "warning: the clue on line 2 gives away KEEPER",
-    "warning: the clue on line 5 gives away POLLEN",
-  ])
+  with_list(list, () => {
+    expect run_command(`list out --title "The Keeper's Flowers"`) == printed([
+      "3 answers, 3 starter letters",
+      "warning: the title gives away KEEPER",
+      "warning: the title gives away FLOWER",
+      "warning: the clue on line 2 gives away FLOWER",
+      "warning: the clue on line 2 gives away KEEPER",
+      "warning: the clue on line 5 gives away POLLEN",
+    ])
+  })
 }
 
 test "a word that --rows left out is neither looked for nor has its clue searched" with scenarios {
   list = "nectar  It goes with pollen\npollen  It goes with nectar\n"
-  expect_printed(list, "--rows 1", ["1 answer, 2 starter letters"])
+  with_list(list, () => {
+    expect run_command("list out --rows 1") == printed(["1 answer, 2 starter letters"])
+  })
 }
 
 test "an answer with an accent is given away with its accent or without" with scenarios {
-  expect_printed("étoile  Etoile, with its accent\nmeadow  Where an e\u{301}toile shines\n", "", [
-    "2 answers, 2 starter letters",
-    "warning: the clue on line 1 gives away ÉTOILE",
-    "warning: the clue on line 2 gives away ÉTOILE",
-  ])
+  with_list("étoile  Etoile, with its accent\nmeadow  Where an e\u{301}toile shines\n", () => {
+    expect run_command("list out") == printed([
+      "2 answers, 2 starter letters",
+      "warning: the clue on line 1 gives away ÉTOILE",
+      "warning: the clue on line 2 gives away ÉTOILE",
+    ])
+  })
 }
 
 test "a Greek answer that's typed in capitals is given away by the word in small letters"
     with scenarios {
-  expect_printed("ΚΥΨΕΛΗ  Το φέρνουν στην κυψέλη\n", "", [
-    "1 answer, 2 starter letters",
-    "warning: the clue on line 1 gives away ΚΥΨΕΛΗ",
-  ])
+  with_list("ΚΥΨΕΛΗ  Το φέρνουν στην κυψέλη\n", () => {
+    expect run_command("list out")
+      == printed(["1 answer, 2 starter letters", "warning: the clue on line 1 gives away ΚΥΨΕΛΗ"])
+  })
 }
 
 test "answers that differ only by accents are each named, as the key shows them" with scenarios {
-  expect_printed("étoile  Star\nÇİÇEĞİ  Bal çiçeği\netoile  Dancer\n", "--title 'Une étoile'", [
-    "3 answers, 3 starter letters",
-    "warning: the title gives away ETOILE",
-    "warning: the title gives away ÉTOILE",
-    "warning: the clue on line 2 gives away ÇİÇEĞİ",
-  ])
+  with_list("étoile  Star\nÇİÇEĞİ  Bal çiçeği\netoile  Dancer\n", () => {
+    expect run_command("list out --title 'Une étoile'") == printed([
+      "3 answers, 3 starter letters",
+      "warning: the title gives away ETOILE",
+      "warning: the title gives away ÉTOILE",
+      "warning: the clue on line 2 gives away ÇİÇEĞİ",
+    ])
+  })
 }
 
 test "a character that can't be seen doesn't hide a giveaway" with scenarios {
-  expect_printed("nectar  Sweet nec\u{ad}tar\n", "--title N\u{200b}ectar", [
-    "1 answer, 2 starter letters",
-    "warning: the title gives away NECTAR",
-    "warning: the clue on line 1 gives away NECTAR",
-  ])
+  with_list("nectar  Sweet nec\u{ad}tar\n", () => {
+    expect run_command("list out --title N\u{200b}ectar") == printed([
+      "1 answer, 2 starter letters",
+      "warning: the title gives away NECTAR",
+      "warning: the clue on line 1 gives away NECTAR",
+    ])
+  })
 }
 
 test "the default title can give an answer away" with scenarios {
-  expect_printed("around  On every side\n", "", [
-    "1 answer, 2 starter letters",
-    "warning: the title gives away AROUND",
-  ])
+  with_list("around  On every side\n", () => {
+    expect run_command("list out")
+      == printed(["1 answer, 2 starter letters", "warning: the title gives away AROUND"])
+  })
 }
 
 // Texts are built from these. `seen` is what a reader sees, in capitals and without accents.
@@ -471,7 +474,7 @@ test "the warnings name just the answers that a reader could see on the sheet" (
 test "a run that can't make or save its puzzle prints no warning" with scenarios {
   with_list("nectar Sweet nectar\n", () => {
     expect run_command("list out --rows 2")
-      == refusal(1, "those rows take 2 words, and the list has 1")
+      == refusal(1, ["those rows take 2 words, and the list has 1"])
 
     write_file("out/key.svg/in the way", "")
     expect run_command("list out") is CommandResult { exit_code: 2, stdout: "", .. }
@@ -481,7 +484,7 @@ test "a run that can't make or save its puzzle prints no warning" with scenarios
 test "a word that fits nowhere is named" with scenarios {
   with_list("nectar Drink\nfizzly Sparkling\ndrones Males\n", () => {
     expect run_command("list out")
-      == refusal(1, "found no place where FIZZLY shares a letter with the comb")
+      == refusal(1, ["found no place where FIZZLY shares a letter with the comb"])
     expect has_saved_nothing()
   })
 }
@@ -493,7 +496,7 @@ test "the list is never saved over" with scenarios {
   with_list("", () => {
     write_file(name, pair_list)
     expect run_command("{name} out")
-      == refusal(2, "{culprit} would be saved over the list of words")
+      == refusal(2, ["{culprit} would be saved over the list of words"])
     expect saved(name) == pair_list
     expect SavedFile.all.all(other => other == output or read_file("out/{other.file}") is none)
   })
@@ -507,9 +510,7 @@ test "--avoid keeps out the words of several files" with scenarios {
     write_file("may/answers.txt", "POLLEN  Gold pollen\n")
     write_file("empty", "")
     expect run_command("list out --avoid old --avoid empty --avoid may/answers.txt")
-      == CommandResult {
-        stdout: "1 answer, 2 starter letters\nwarning: the clue on line 5 gives away MEADOW\n",
-      }
+      == printed(["1 answer, 2 starter letters", "warning: the clue on line 5 gives away MEADOW"])
   })
 }
 
@@ -538,10 +539,8 @@ test "avoiding words is the same as commenting out their lines" with scenarios {
 test "an avoided word's line is still checked" with scenarios {
   with_list("summer  Time of year\nautumn  Time of year\nnectar\n", () => {
     write_file("old", "autumn\nnectar\n")
-    expect run_command("list out --avoid old") == refusal(
-      1,
-      "line 2: AUTUMN has the same clue as line 1\nhoneycomb: line 3: NECTAR has no clue",
-    )
+    expect run_command("list out --avoid old")
+      == refusal(1, ["line 2: AUTUMN has the same clue as line 1", "line 3: NECTAR has no clue"])
   })
 }
 
@@ -549,17 +548,16 @@ test "each bad word to avoid is named with its file and line" with scenarios {
   with_list(small_bank, () => {
     write_file("a", "# Old\nbee nectar\n")
     write_file("b", "nectar\n\nbeehive\n")
-    expect run_command("list out --avoid a --avoid b") == CommandResult {
-      exit_code: 1,
-      stderr: "honeycomb: a: line 2: \"bee\" isn't a word of six letters\n"
-        + "honeycomb: b: line 3: \"beehive\" isn't a word of six letters\n",
-    }
+    expect run_command("list out --avoid a --avoid b") == refusal(1, [
+      "a: line 2: \"bee\" isn't a word of six letters",
+      "b: line 3: \"beehive\" isn't a word of six letters",
+    ])
 
-    expect run_command("list out --avoid x") == refusal(2, "\"x\": no such file or folder")
+    expect run_command("list out --avoid x") == refusal(2, ["\"x\": no such file or folder"])
 
     write_file("old.txt", "# May\nnectar\n\nbeehive  Home\n")
     expect run_command("list out --avoid old.txt")
-      == refusal(1, "old.txt: line 4: \"beehive\" isn't a word of six letters")
+      == refusal(1, ["old.txt: line 4: \"beehive\" isn't a word of six letters"])
     expect has_saved_nothing()
   })
 }
@@ -567,9 +565,8 @@ test "each bad word to avoid is named with its file and line" with scenarios {
 test "a word is avoided only if it's the first on its line, and has its accents" with scenarios {
   with_list("pollen  Gold dust\néclair  Eclair, a cream pastry\n", () => {
     write_file("old.txt", "ECLAIR\npollen éclair\n")
-    expect run_command("list out --avoid old.txt") == CommandResult {
-      stdout: "1 answer, 2 starter letters\nwarning: the clue on line 2 gives away ÉCLAIR\n",
-    }
+    expect run_command("list out --avoid old.txt")
+      == printed(["1 answer, 2 starter letters", "warning: the clue on line 2 gives away ÉCLAIR"])
 
     expect saved("out/answers.txt") == "ÉCLAIR  Eclair, a cream pastry\n"
   })
@@ -578,7 +575,7 @@ test "a word is avoided only if it's the first on its line, and has its accents"
 test "a run that avoids every word is refused" with scenarios {
   with_list(small_bank, () => {
     expect run_command("list out --avoid list {each(Rows.all).option}")
-      == refusal(1, "no word is left: every word of the list is avoided")
+      == refusal(1, ["no word is left: every word of the list is avoided"])
   })
 }
 
@@ -586,7 +583,7 @@ test "avoided words don't count toward the rows" with scenarios {
   with_list(small_bank, () => {
     write_file("old", "nectar")
     expect run_command("list out --avoid old --rows 3")
-      == refusal(1, "those rows take 3 words, and the list has 2 after --avoid")
+      == refusal(1, ["those rows take 3 words, and the list has 2 after --avoid"])
     expect has_saved_nothing()
   })
 }
@@ -595,7 +592,7 @@ test "too few words are counted after --avoid, even if it kept none out" with sc
   with_list(small_bank, () => {
     write_file("empty", "")
     expect run_command("list out --avoid empty --count 4")
-      == refusal(1, "that count takes 4 words, and the list has 3 after --avoid")
+      == refusal(1, ["that count takes 4 words, and the list has 3 after --avoid"])
   })
 }
 
@@ -604,21 +601,21 @@ test "a file of words to avoid is never saved over" with scenarios {
     write_file("old", "")
     write_file("june/answers.txt", "MEADOW  Green meadow\n")
     expect run_command("list june --avoid old --avoid ./june/answers.txt")
-      == refusal(2, "answers.txt would be saved over the words to avoid in ./june/answers.txt")
+      == refusal(2, ["answers.txt would be saved over the words to avoid in ./june/answers.txt"])
     expect saved("june/answers.txt") == "MEADOW  Green meadow\n"
 
     write_file("june/key.svg", "")
     expect run_command("list june --avoid june/key.svg")
-      == refusal(2, "a picture would be saved over the words to avoid in june/key.svg")
+      == refusal(2, ["a picture would be saved over the words to avoid in june/key.svg"])
   })
 }
 
 test "a theme word is in the comb, however it's typed" with scenarios {
   theme = each("Pollen,POLLEN", "'pollen, pollen'", "pollen --theme Pollen")
-  expect_printed(small_bank, "--rows 1 --seed {each(1..=3)} --theme {theme}", [
-    "1 answer, 2 starter letters",
-    "warning: the clue on line 3 gives away POLLEN",
-  ])
+  with_list(small_bank, () => {
+    expect run_command("list out --rows 1 --seed {each(1..=3)} --theme {theme}")
+      == printed(["1 answer, 2 starter letters", "warning: the clue on line 3 gives away POLLEN"])
+  })
 }
 
 test "the order of the theme words makes no difference" with scenarios {
@@ -639,9 +636,8 @@ test "a theme word is used even if it's avoided" with scenarios {
     "pollen  It goes with nectar\nnectar  Sweet nec\u{ad}tar, which goes with pollen\n",
     () => {
       write_file("old", "POLLEN  Gold dust\nNECTAR  Sweet drink\n")
-      expect run_command("list out --avoid old --theme nectar") == CommandResult {
-        stdout: "1 answer, 2 starter letters\nwarning: the clue on line 2 gives away NECTAR\n",
-      }
+      expect run_command("list out --avoid old --theme nectar")
+        == printed(["1 answer, 2 starter letters", "warning: the clue on line 2 gives away NECTAR"])
     },
   )
 }
@@ -660,13 +656,11 @@ test "a theme word that isn't six letters is a bad option" with scenarios {
 test "each theme word that isn't in the list is named, before any lack of room" with scenarios {
   with_list(small_bank, () => {
     expect run_command("list out --rows 1 --theme nectar,apiary,pollen")
-      == refusal(1, "theme word APIARY isn't in the list")
-    expect run_command("list out --avoid list --theme waggle,apiary,Waggle") == refusal(
-      1,
-      "theme word APIARY isn't in the list\nhoneycomb: theme word WAGGLE isn't in the list",
-    )
+      == refusal(1, ["theme word APIARY isn't in the list"])
+    expect run_command("list out --avoid list --theme waggle,apiary,Waggle")
+      == refusal(1, ["theme word APIARY isn't in the list", "theme word WAGGLE isn't in the list"])
     expect run_command("list out --rows 2 --theme nectar,meadow,pollen,Nectar")
-      == refusal(1, "there are 3 theme words, and room for 2")
+      == refusal(1, ["there are 3 theme words, and room for 2"])
   })
 }
 
@@ -682,7 +676,7 @@ test "theme words that fill the rows give the comb that a list of just those wor
     )
     expect run_command("short plain --rows 3,4,5,4,3").exit_code == 0
     expect run_command("list out --rows 3,4,5,4,3 --theme {june_answers}")
-      == CommandResult { stdout: "19 answers, 0 starter letters\n" }
+      == printed(["19 answers, 0 starter letters"])
     for output in SavedFile.all {
       expect saved("out/{output.file}") == saved("plain/{output.file}")
     }
@@ -694,7 +688,7 @@ const sticky_list = "pollen  Gold dust\nflower  Bloom\nmeadow  Field\nsticky  Li
 test "rows are refused if a theme word can't be in them" with scenarios {
   with_list(sticky_list, () => {
     expect run_command("list out --rows 2 --theme sticky")
-      == refusal(1, "these words can't fill those rows; add words, or ask for a smaller comb")
+      == refusal(1, ["these words can't fill those rows; add words, or ask for a smaller comb"])
   })
 }
 
@@ -714,17 +708,14 @@ test "a reader can solve a comb of --count answers, with its theme words" with s
 test "one month's answers are kept out of the next" with scenarios {
   with_list(small_bank, () => {
     write_file("old.txt", "# Last year\nNectar\nnectar  Again\nwalrus\n")
-    expect run_command("list may --rows 1 --theme Pollen,POLLEN") == CommandResult {
-      stdout: "1 answer, 2 starter letters\nwarning: the clue on line 3 gives away POLLEN\n",
-    }
+    expect run_command("list may --rows 1 --theme Pollen,POLLEN")
+      == printed(["1 answer, 2 starter letters", "warning: the clue on line 3 gives away POLLEN"])
 
     expect run_command("list june --count 1 --avoid may/answers.txt --avoid old.txt")
-      == CommandResult {
-        stdout: "1 answer, 2 starter letters\nwarning: the clue on line 5 gives away MEADOW\n",
-      }
+      == printed(["1 answer, 2 starter letters", "warning: the clue on line 5 gives away MEADOW"])
 
     expect run_command("list june --avoid june/answers.txt")
-      == refusal(2, "answers.txt would be saved over the words to avoid in june/answers.txt")
+      == refusal(2, ["answers.txt would be saved over the words to avoid in june/answers.txt"])
   })
 }
 
@@ -737,17 +728,17 @@ test "another word joins two theme words that share no letter" with scenarios {
     meadow  Green meadow
     sticky  Like honey
     """
-  expect_printed(list, "--count 3 --theme sticky,flower", [
-    "3 answers, 2 starter letters",
-    "warning: the clue on line 4 gives away GUARDS",
-  ])
+  with_list(list, () => {
+    expect run_command("list out --count 3 --theme sticky,flower")
+      == printed(["3 answers, 2 starter letters", "warning: the clue on line 4 gives away GUARDS"])
+  })
 }
 
 test "a count below 1, or with --rows, is a bad option" with scenarios {
   with_list(small_bank, () => {
     ran = run_command("list out --count {each("0", "-1", "two", "1 --rows 1")}")
     expect ran.exit_code == 2 and ran.stderr.contains("--count")
-    expect read_file("out/puzzle.svg") is none
+    expect has_saved_nothing()
   })
 }
 
@@ -755,11 +746,11 @@ test "a count that can't be met is refused" with scenarios {
   with_list(small_bank, () => {
     write_file("old", "nectar")
     expect run_command("list out --count 2 --theme nectar,meadow,pollen,Nectar")
-      == refusal(1, "there are 3 theme words, and room for 2")
+      == refusal(1, ["there are 3 theme words, and room for 2"])
     expect run_command("list out --count 9223372036854775807")
-      == refusal(1, "that count takes 9223372036854775807 words, and the list has 3")
+      == refusal(1, ["that count takes 9223372036854775807 words, and the list has 3"])
     expect run_command("list out --count 3 --avoid old")
-      == refusal(1, "that count takes 3 words, and the list has 2 after --avoid")
+      == refusal(1, ["that count takes 3 words, and the list has 2 after --avoid"])
     expect has_saved_nothing()
   })
 }
@@ -767,15 +758,15 @@ test "a count that can't be met is refused" with scenarios {
 test "if no comb of that count is found, the theme words with no place are named" with scenarios {
   advice = "answers; add words, or try another count or seed"
   with_list(sticky_list, () => {
-    expect run_command("list out --count 4") == refusal(1, "found no comb of 4 {advice}")
+    expect run_command("list out --count 4") == refusal(1, ["found no comb of 4 {advice}"])
     expect run_command("list out --count 3 --theme sticky,flower")
-      == refusal(1, "found no place for theme word STICKY\nhoneycomb: found no comb of 3 {advice}")
+      == refusal(1, ["found no place for theme word STICKY", "found no comb of 3 {advice}"])
 
-    expect run_command("list out --count 2 --theme sticky,flower").stderr.lines() == [
-      "honeycomb: found no place for theme word FLOWER",
-      "honeycomb: found no place for theme word STICKY",
-      "honeycomb: found no comb of 2 {advice}",
-    ]
+    expect run_command("list out --count 2 --theme sticky,flower") == refusal(1, [
+      "found no place for theme word FLOWER",
+      "found no place for theme word STICKY",
+      "found no comb of 2 {advice}",
+    ])
 
     expect has_saved_nothing()
   })
@@ -799,48 +790,39 @@ const five_list = """
   nature  The great outdoors
   """
 
-fn expect_arrows(list: Str, options: Str, arrows: [Int], stdout: Str) {
-  with_list(list, () => {
-    expect run_command("list out {options}") == CommandResult { stdout }
-    _ = solve_saved(list, arrows)
-  })
-}
-
 test "--arrows puts the key's arrow on one answer, or on all of them" with scenarios {
-  expect_arrows(
-    seven_list,
-    "--rows 2,3,2 --arrows 4",
-    [4],
-    "7 answers, 0 starter letters, 1 arrow\n",
-  )
-  expect_arrows(
-    seven_list,
-    "--rows 2,3,2 --arrows 1,2,3,4,5,6,7",
-    [1, 2, 3, 4, 5, 6, 7],
-    "7 answers, 0 starter letters, 7 arrows\n",
-  )
+  with_list(seven_list, () => {
+    expect run_command("list out --rows 2,3,2 --arrows 4")
+      == printed(["7 answers, 0 starter letters, 1 arrow"])
+    _ = solve_saved(seven_list, arrows: [4])
+
+    expect run_command("list out --rows 2,3,2 --arrows 1,2,3,4,5,6,7")
+      == printed(["7 answers, 0 starter letters, 7 arrows"])
+    _ = solve_saved(seven_list, arrows: [1, 2, 3, 4, 5, 6, 7])
+  })
 }
 
 test "order, repeats and spaces make no difference to --arrows, and a second adds to the first"
     with scenarios {
   arrows = each("'7, 1,7' --arrows 1,2", "1,2,7", "' 2 ,\u{a0}007\t,1'")
-  expect_arrows(
-    seven_list,
-    "--rows 2,3,2 --arrows {arrows} --title 'Hornet Watch'",
-    [1, 2, 7],
-    "7 answers, 0 starter letters, 3 arrows\nwarning: the title gives away HORNET\n",
-  )
+  with_list(seven_list, () => {
+    expect run_command("list out --rows 2,3,2 --arrows {arrows} --title 'Hornet Watch'")
+      == printed(["7 answers, 0 starter letters, 3 arrows", "warning: the title gives away HORNET"])
+    _ = solve_saved(seven_list, arrows: [1, 2, 7])
+  })
 }
 
 test "a starter is given only if it's still needed with the arrows" with scenarios {
-  expect_arrows(five_list, "", [], "5 answers, 1 starter letter\n")
-  expect_arrows(five_list, "--arrows 3", [3], "5 answers, 1 starter letter, 1 arrow\n")
-  expect_arrows(
-    five_list,
-    "--arrows 1,2,3,4,5",
-    [1, 2, 3, 4, 5],
-    "5 answers, 0 starter letters, 5 arrows\n",
+  (option, arrows, summary): (Str, List<Int>, Str) = each(
+    ("", [], "5 answers, 1 starter letter"),
+    ("--arrows 3", [3], "5 answers, 1 starter letter, 1 arrow"),
+    ("--arrows 1,2,3,4,5", [1, 2, 3, 4, 5], "5 answers, 0 starter letters, 5 arrows"),
   )
+
+  with_list(five_list, () => {
+    expect run_command("list out {option}") == printed([summary])
+    _ = solve_saved(five_list, arrows)
+  })
 }
 
 table Choice | option: Str {
@@ -881,7 +863,7 @@ test "anything but whole numbers from 1 up is a bad option for --arrows" with sc
     arrows = each("0,2", "00", "-1", "+1", "1.5", "1-3", "two", "", " ", "1,", "1,,2", "1 2")
     ran = run_command("list out --arrows '{arrows}'")
     expect ran.exit_code == 2 and ran.stdout == "" and ran.stderr.contains("--arrows")
-    expect read_file("out/puzzle.svg") is none
+    expect has_saved_nothing()
   })
 }
 
@@ -899,7 +881,7 @@ test "the highest number past the comb's last is named, and nothing is saved" wi
   with_list(five_list, () => {
     write_file("out/puzzle.svg", "old")
     expect run_command("list out --count 3 --arrows {arrows}")
-      == refusal(1, "there's no answer {highest}, since the comb has 3")
+      == refusal(1, ["there's no answer {highest}, since the comb has 3"])
     expect saved("out/puzzle.svg") == "old"
     expect read_file("out/key.svg") is none and read_file("out/answers.txt") is none
   })
@@ -908,10 +890,10 @@ test "the highest number past the comb's last is named, and nothing is saved" wi
 test "a number past the last is reported only if a comb was found" with scenarios {
   with_list(five_list, () => {
     expect run_command("list out --rows 2,3,2 --arrows 9")
-      == refusal(1, "those rows take 7 words, and the list has 5")
+      == refusal(1, ["those rows take 7 words, and the list has 5"])
 
     write_file("list", "nectar Drink\nfizzly Sparkling\n")
     expect run_command("list out --rows 2 --arrows 9")
-      == refusal(1, "these words can't fill those rows; add words, or ask for a smaller comb")
+      == refusal(1, ["these words can't fill those rows; add words, or ask for a smaller comb"])
   })
 }
