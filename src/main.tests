@@ -36,6 +36,25 @@ fn solve_saved(list: Str, arrows: [Int] = []) -> List<Text> {
   answers
 }
 
+// The ways to choose a comb's words, for tests of what holds whichever it is.
+type Choice = all_words | row_of_one | row_of_two | row_of_three | triangle | themed | avoiding
+
+// `theme` and `avoided` are words of the list. This writes the file to avoid, if there is one.
+fn Choice.options(self, theme: Str, avoided: Str) -> Text {
+  match self {
+    :all_words => ""
+    :row_of_one => "--rows 1"
+    :row_of_two => "--rows 2"
+    :row_of_three => "--rows 3"
+    :triangle => "--rows 2,1"
+    :themed => "--count 3 --theme {theme}"
+    :avoiding => {
+      write_file("old", avoided)
+      "--avoid old"
+    }
+  }
+}
+
 test "two words make a puzzle" with scenarios {
   with_list(pair_list, () => {
     expect run_command("list out --title May") == printed(["2 answers, 2 starter letters"])
@@ -98,7 +117,6 @@ type Place = Int where 0 <= it <= 5
 test "the puzzle speaks of accents just if one of its own answers has one" (
   letters: [Letter; 3],
   place: Place,
-  rows: Rows,
   has_arrow: Bool,
   seed: u8,
 ) with scenarios {
@@ -111,8 +129,11 @@ test "the puzzle speaks of accents just if one of its own answers has one" (
   }
 
   with_list(list, () => {
+    first_word = list.cut(' ').0
+    choice = each(Choice.all)
+    options = "--title Été --seed {seed} {choice.options(theme: first_word, avoided: first_word)}"
     (option, arrows): (Str, List<Int>) = if has_arrow { ("--arrows 1", [1]) } else { ("", []) }
-    expect run_command("list out --title Été --seed {seed} {rows.option} {option}").exit_code == 0
+    expect run_command("list out {options} {option}").exit_code == 0
     _ = solve_saved(list, arrows)
     expect saved("out/puzzle.svg").contains(accent_note)
       == [0, 1, 2].any(at => letters[at].has_accent and saved("out/answers.txt").contains("{at}"))
@@ -438,17 +459,9 @@ fn warnings_for(name: Str, pieces: [Piece], answers: [Str]) -> List<Text> {
     .map(answer => "warning: {name} gives away {answer}")
 }
 
-table Rows | option: Str {
-  grown    | ""
-  one      | "--rows 1"
-  two      | "--rows 2"
-  three    | "--rows 3"
-}
-
 test "the warnings name just the answers that a reader could see on the sheet" (
   title: Pieces,
   clues: [Pieces; 5],
-  rows: Rows,
   seed: u8,
 ) with scenarios {
   set_time_limit(120s)
@@ -457,7 +470,9 @@ test "the warnings name just the answers that a reader could see on the sheet" (
   for at, word in listed { list.add("# Not {word}\n\n{word} {at}{typed(clues[at])}\n") }
 
   with_list(list, () => {
-    ran = run_command("list out --title='{typed(title)}' --seed {seed} {rows.option}")
+    choice = each(Choice.all)
+    options = "--seed {seed} {choice.options(theme: "étoile", avoided: "nectar")}"
+    ran = run_command("list out --title='{typed(title)}' {options}")
     answers = listed.filter(word => saved("out/key.svg").contains(">{word} –"))
     var expected = warnings_for("the title", title, answers)
     for at, word in listed {
@@ -574,7 +589,9 @@ test "a word is avoided only if it's the first on its line, and has its accents"
 
 test "a run that avoids every word is refused" with scenarios {
   with_list(small_bank, () => {
-    expect run_command("list out --avoid list {each(Rows.all).option}")
+    // A theme word would be left, since it's used even if it's avoided.
+    choice = each(Choice.all.filter(choice => choice != :themed))
+    expect run_command("list out --avoid list {choice.options(theme: "nectar", avoided: "nectar")}")
       == refusal(1, ["no word is left: every word of the list is avoided"])
   })
 }
@@ -825,24 +842,16 @@ test "a starter is given only if it's still needed with the arrows" with scenari
   })
 }
 
-table Choice | option: Str {
-  all_words  | ""
-  rows       | "--rows 2,1"
-  themed     | "--count 3 --theme waggle"
-  avoiding   | "--avoid old"
-}
-
-test "--arrows changes no answer, number or letter, whatever the other options" (
-  seed: u8,
-  choice: Choice,
-) with scenarios {
+test "--arrows changes no answer, number or letter, whatever the other options" (seed: u8)
+    with scenarios {
   set_time_limit(120s)
-  var rng = random.new(seed)
-  arrows = samples.some_numbers(3, edit rng).keys()
   with_list(five_list, () => {
-    write_file("old", "insect")
-    options = "--seed {seed} {choice.option}"
+    choice = each(Choice.all)
+    options = "--seed {seed} {choice.options(theme: "waggle", avoided: "insect")}"
     expect run_command("list plain {options}").exit_code == 0
+
+    var rng = random.new(seed)
+    arrows = samples.some_numbers(saved("plain/answers.txt").lines().size, edit rng).keys()
     expect run_command(
       "list out {options} --arrows {arrows.map(number => "{number}").join(",")}"
     ).exit_code == 0
