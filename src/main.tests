@@ -1,34 +1,40 @@
-// These tests run the real main on a simulated machine.
-import file_details
-import sim
-import system { FakeDisk }
-import server/scenarios { CommandResult, check_concurrent, read_file, run_command, write_file }
+// These tests run the real main on a simulated machine. So do those in scenes/, which has a file
+// for each subject, and uses the helpers here.
+import server/scenarios { CommandResult, read_file, run_command, write_file }
 import ./printout
 import ./proofread
 import ./samples { bank_list, hive_list }
 
-const pair_list = "nectar Drink\npollen Dust\n"
+pub const pair_list = "nectar Drink\npollen Dust\n"
+pub const small_bank = "# Bank\nnectar  Sweet nectar\npollen  Gold pollen\n\nmeadow  Green meadow\n"
 
-fn with_list(list: Str, scene: fn()) {
+// The tests spell out the names for themselves.
+pub table SavedFile | file: Str {
+  puzzle            | "puzzle.svg"
+  key               | "key.svg"
+  answers           | "answers.txt"
+}
+
+pub fn with_list(list: Str, scene: fn()) {
   scenarios.run(main, autostart: false, files: [("list", list)], scene)
 }
 
-fn printed(lines: [Str]) -> CommandResult {
+pub fn printed(lines: [Str]) -> CommandResult {
   CommandResult { stdout: lines.map(line => "{line}\n").join("") }
 }
 
-fn refusal(exit_code: u8, messages: [Str]) -> CommandResult {
+pub fn refusal(exit_code: u8, messages: [Str]) -> CommandResult {
   CommandResult { exit_code, stderr: messages.map(message => "honeycomb: {message}\n").join("") }
 }
 
-fn has_saved_nothing() -> Bool {
+pub fn has_saved_nothing() -> Bool {
   ["puzzle.svg", "key.svg", "answers.txt"].all(name => read_file("out/{name}") is none)
 }
 
-fn saved(name: Str) -> Text { read_file(name) else panic("the file was saved") }
+pub fn saved(name: Str) -> Text { read_file(name) else panic("the file was saved") }
 
 // Also expects answers.txt to have the answers that a reader finds, with their clues, by number.
-fn solve_saved(list: Str, arrows: [Int] = []) -> List<Text> {
+pub fn solve_saved(list: Str, arrows: [Int] = []) -> List<Text> {
   answers = proofread.solve(list, saved("out/puzzle.svg"), saved("out/key.svg"), arrows)
   clues = printout.read(saved("out/puzzle.svg")).clues()
   expect saved("out/answers.txt")
@@ -37,10 +43,10 @@ fn solve_saved(list: Str, arrows: [Int] = []) -> List<Text> {
 }
 
 // The ways to choose a comb's words, for tests of what holds whichever it is.
-type Choice = all_words | row_of_one | row_of_two | row_of_three | triangle | themed | avoiding
+pub type Choice = all_words | row_of_one | row_of_two | row_of_three | triangle | themed | avoiding
 
 // `theme` and `avoided` are words of the list. This writes the file to avoid, if there is one.
-fn Choice.options(self, theme: Str, avoided: Str) -> Text {
+pub fn Choice.options(self, theme: Str, avoided: Str) -> Text {
   match self {
     :all_words => ""
     :row_of_one => "--rows 1"
@@ -177,168 +183,6 @@ test "the seed picks the puzzle, and mending a clue doesn't change it" with scen
     _ = run_command("list c --seed 7")
     expect saved("a/key.svg") != saved("b/key.svg")
     expect saved("a/key.svg").replace("Dust", "Gold") == saved("c/key.svg")
-  })
-}
-
-test "two runs at once leave a puzzle with its own key and answers" with scenarios {
-  with_list(pair_list, () => {
-    write_file("other", "meadow Field")
-    check_concurrent("list out --seed 1", each("list out --seed 2", "other out"))
-  })
-}
-
-// The tests spell out the names for themselves.
-table SavedFile | file: Str {
-  puzzle        | "puzzle.svg"
-  key           | "key.svg"
-  answers       | "answers.txt"
-}
-
-const all_new = Contents { puzzle_svg: "new", key_svg: "new", answers_txt: "new" }
-
-const each_new = Contents {
-  puzzle_svg: "new puzzle",
-  key_svg: "new key",
-  answers_txt: "new answers",
-}
-
-fn disk_with_old_puzzle() -> FakeDisk {
-  var disk = FakeDisk.new()
-  for output in SavedFile.all { disk.files["out/{output.file}"] = copy "old".bytes }
-  disk
-}
-
-test "whatever fails, a key or answers.txt is never left beside another puzzle"
-    with Fs, Disk, FileInfo, FileControl = disk_with_old_puzzle() {
-  always(
-    () => ["out/key.svg", "out/answers.txt"].all(name => {
-      not Fs.files.has(name) or Fs.files.get(name) == Fs.files.get("out/puzzle.svg")
-    }),
-    () => {
-      simulate(() => sim.with_crashes(() => {
-        save("out", all_new) catch _ {}
-      }))
-
-      Disk.restart(Sim.below(9))
-    },
-  )
-}
-
-test "a full disk leaves the old puzzle with its key and answers"
-    with Fs, Disk, FileInfo, FileControl = disk_with_old_puzzle() {
-  Fs.free_bytes = 0
-  expect save("out", each_new) fails io.Error { reason: :full, .. }
-  expect Fs.files == disk_with_old_puzzle().files
-}
-
-type FreeBytes = Int where 0 <= it <= 31
-type Obstacle = nothing | read_only | folder | link_to_other
-
-fn obstruct(name: Str, other: Path, obstacle: Obstacle) {
-  if obstacle is :folder | :link_to_other { io.remove("out/{name}") }
-  match obstacle {
-    :nothing => {}
-    :read_only => file_details.chmod("out/{name}", 0o444)
-    :folder => io.make_folders("out/{name}")
-    :link_to_other => file_details.make_symlink(other, "out/{name}")
-  }
-}
-
-test "whatever is in the way, a save replaces all three files or changes nothing" (
-  room: FreeBytes,
-  obstacle: Obstacle,
-  blocked: SavedFile,
-) with Fs, Disk, FileInfo, FileControl = disk_with_old_puzzle() {
-  obstruct(blocked.file, other: if blocked is :puzzle { "key.svg" } else { "puzzle.svg" }, obstacle)
-  Fs.free_bytes = room
-  before = copy Fs.files
-  save("out", each_new) catch _ {
-    expect Fs.files == before
-    expect obstacle is not :nothing
-      or room < "new puzzle".size + "new key".size + "new answers".size
-    return
-  }
-
-  expect io.list_names("out") == ["answers.txt", "key.svg", "puzzle.svg"]
-  for output in SavedFile.all {
-    expect io.read_text("out/{output.file}") == "new {output.name}"
-  }
-}
-
-test "a file that was made private stays private"
-    with Fs, Disk, FileInfo, FileControl = disk_with_old_puzzle() {
-  name = each(SavedFile.all).file
-  file_details.chmod("out/{name}", 0o600)
-  save("out", all_new)
-  expect file_details.metadata("out/{name}", follow: true)?.mode == 0o600
-}
-
-test "a bad list is refused" with scenarios {
-  with_list("", () => {
-    expect run_command("list out") == refusal(1, ["the list has no words"])
-    expect run_command("x out") == refusal(2, ["\"x\": no such file or folder"])
-
-    write_file("list", "nectar\npollen\n")
-    expect run_command("list out")
-      == refusal(1, ["line 1: NECTAR has no clue", "line 2: POLLEN has no clue"])
-    expect has_saved_nothing()
-  })
-}
-
-test "a heading row is a word and its clue, and a # after a clue is part of it" with scenarios {
-  with_list("Answer\tClue\nnectar\tSweet drink  # no answer yet\n", () => {
-    expect run_command("list out")
-      == printed(["2 answers, 2 starter letters", "warning: the clue on line 2 gives away ANSWER"])
-
-    expect saved("out/answers.txt").lines().sorted()
-      == ["ANSWER  Clue", "NECTAR  Sweet drink # no answer yet"]
-  })
-}
-
-test "two words with one clue are refused, and nothing is saved" with scenarios {
-  with_list("summer  Time of year\nautumn  Time of year\nnectar  Sweet drink\n", () => {
-    expect run_command(each("list out", "list out --rows 1"))
-      == refusal(1, ["line 2: AUTUMN has the same clue as line 1"])
-    expect has_saved_nothing()
-  })
-}
-
-test "a repeated clue is named among the other mistakes" with scenarios {
-  list = "# Trees\nbee  Honey tree\nlinden  Honey tree\nnectar  Sweet drink\nacacia  HONEY   TREE\n"
-  with_list(list, () => {
-    expect run_command("list out --rows 1") == refusal(1, [
-      "line 2: \"bee\" isn't a word of six letters",
-      "line 5: ACACIA has the same clue as line 3",
-    ])
-  })
-}
-
-test "two clues that differ only in their kind of apostrophe are refused" with scenarios {
-  with_list("summer  Keeper's joy\nautumn  Keeper\u{2019}s joy\nnectar  Sweet drink\n", () => {
-    expect run_command("list out") == refusal(1, ["line 2: AUTUMN has the same clue as line 1"])
-  })
-}
-
-test "a word processor's quotes, dash and ellipsis don't make another clue" with scenarios {
-  list = "summer  The \"long\" days - and nights...\nnectar  Sweet drink\n"
-    + "autumn  the \u{201c}long\u{201d} days \u{2013} and nights\u{2026}\n"
-  with_list(list, () => {
-    expect run_command("list out --count 1")
-      == refusal(1, ["line 3: AUTUMN has the same clue as line 1"])
-  })
-}
-
-test "an accent or an apostrophe makes another clue, and each is printed as typed" with scenarios {
-  list = "summer  Keeper's rosé\nautumn  Keeper\u{2019}s rose\nnectar  Keepers rose\n"
-  with_list(list, () => {
-    expect run_command("list out") == printed(["3 answers, 0 starter letters"])
-    expect solve_saved(list).size == 3
-  })
-}
-
-test "a question mark makes another clue" with scenarios {
-  with_list("summer  Time of year\nautumn  Time of year?\nnectar  Sweet drink\n", () => {
-    expect run_command("list out") == printed(["3 answers, 0 starter letters"])
   })
 }
 
@@ -504,21 +348,6 @@ test "a word that fits nowhere is named" with scenarios {
   })
 }
 
-test "the list is never saved over" with scenarios {
-  output = each(SavedFile.all)
-  name = "out/{output.file}"
-  culprit = if output is :answers { "answers.txt" } else { "a picture" }
-  with_list("", () => {
-    write_file(name, pair_list)
-    expect run_command("{name} out")
-      == refusal(2, ["{culprit} would be saved over the list of words"])
-    expect saved(name) == pair_list
-    expect SavedFile.all.all(other => other == output or read_file("out/{other.file}") is none)
-  })
-}
-
-const small_bank = "# Bank\nnectar  Sweet nectar\npollen  Gold pollen\n\nmeadow  Green meadow\n"
-
 test "--avoid keeps out the words of several files" with scenarios {
   with_list(small_bank, () => {
     write_file("old", "# Last year\nNectar\nnectar  Again\nwalrus\n")
@@ -610,20 +439,6 @@ test "too few words are counted after --avoid, even if it kept none out" with sc
     write_file("empty", "")
     expect run_command("list out --avoid empty --count 4")
       == refusal(1, ["that count takes 4 words, and the list has 3 after --avoid"])
-  })
-}
-
-test "a file of words to avoid is never saved over" with scenarios {
-  with_list(small_bank, () => {
-    write_file("old", "")
-    write_file("june/answers.txt", "MEADOW  Green meadow\n")
-    expect run_command("list june --avoid old --avoid ./june/answers.txt")
-      == refusal(2, ["answers.txt would be saved over the words to avoid in ./june/answers.txt"])
-    expect saved("june/answers.txt") == "MEADOW  Green meadow\n"
-
-    write_file("june/key.svg", "")
-    expect run_command("list june --avoid june/key.svg")
-      == refusal(2, ["a picture would be saved over the words to avoid in june/key.svg"])
   })
 }
 
