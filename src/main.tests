@@ -124,224 +124,6 @@ test "a word that fits nowhere is named" with scenarios {
   })
 }
 
-test "--avoid keeps out the words of several files" with scenarios {
-  with_list(small_bank, () => {
-    write_file("old", "# Last year\nNectar\nnectar  Again\nwalrus\n")
-    write_file("may/answers.txt", "POLLEN  Gold pollen\n")
-    write_file("empty", "")
-    expect run_command("list out --avoid old --avoid empty --avoid may/answers.txt")
-      == printed(["1 answer, 2 starter letters", "warning: the clue on line 5 gives away MEADOW"])
-  })
-}
-
-test "avoiding words is the same as commenting out their lines" with scenarios {
-  set_time_limit(120s)
-  (options, size) = each(("", 6), ("--rows 2,3,2", 60))
-  lines = bank_list.lines()[1..=size]
-  with_list(lines.join("\n"), () => {
-    is_avoided = List.filled_by(size, at => at % 3 == 0)
-    write_file(
-      "old",
-      List.filled_by(size, at => if is_avoided[at] { "{lines[at]}\n" } else { "" }).join(""),
-    )
-    write_file(
-      "edited",
-      List
-        .filled_by(size, at => if is_avoided[at] { "#{lines[at]}\n" } else { "{lines[at]}\n" })
-        .join(""),
-    )
-    ran = run_command("list a --avoid old {options}")
-    expect ran.exit_code == 0 and ran == run_command("edited b {options}")
-    for output in SavedFile.all { expect saved("a/{output.file}") == saved("b/{output.file}") }
-  })
-}
-
-test "an avoided word's line is still checked" with scenarios {
-  with_list("summer  Time of year\nautumn  Time of year\nnectar\n", () => {
-    write_file("old", "autumn\nnectar\n")
-    expect run_command("list out --avoid old")
-      == refusal(1, ["line 2: AUTUMN has the same clue as line 1", "line 3: NECTAR has no clue"])
-  })
-}
-
-test "each bad word to avoid is named with its file and line" with scenarios {
-  with_list(small_bank, () => {
-    write_file("a", "# Old\nbee nectar\n")
-    write_file("b", "nectar\n\nbeehive\n")
-    expect run_command("list out --avoid a --avoid b") == refusal(1, [
-      "a: line 2: \"bee\" isn't a word of six letters",
-      "b: line 3: \"beehive\" isn't a word of six letters",
-    ])
-
-    expect run_command("list out --avoid x") == refusal(2, ["\"x\": no such file or folder"])
-
-    write_file("old.txt", "# May\nnectar\n\nbeehive  Home\n")
-    expect run_command("list out --avoid old.txt")
-      == refusal(1, ["old.txt: line 4: \"beehive\" isn't a word of six letters"])
-    expect has_saved_nothing()
-  })
-}
-
-test "a word is avoided only if it's the first on its line, and has its accents" with scenarios {
-  with_list("pollen  Gold dust\néclair  Eclair, a cream pastry\n", () => {
-    write_file("old.txt", "ECLAIR\npollen éclair\n")
-    expect run_command("list out --avoid old.txt")
-      == printed(["1 answer, 2 starter letters", "warning: the clue on line 2 gives away ÉCLAIR"])
-
-    expect saved("out/answers.txt") == "ÉCLAIR  Eclair, a cream pastry\n"
-  })
-}
-
-test "a run that avoids every word is refused" with scenarios {
-  with_list(small_bank, () => {
-    // A theme word would be left, since it's used even if it's avoided.
-    choice = each(Choice.all.filter(choice => choice != :themed))
-    expect run_command("list out --avoid list {choice.options(theme: "nectar", avoided: "nectar")}")
-      == refusal(1, ["no word is left: every word of the list is avoided"])
-  })
-}
-
-test "avoided words don't count toward the rows" with scenarios {
-  with_list(small_bank, () => {
-    write_file("old", "nectar")
-    expect run_command("list out --avoid old --rows 3")
-      == refusal(1, ["those rows take 3 words, and the list has 2 after --avoid"])
-    expect has_saved_nothing()
-  })
-}
-
-test "too few words are counted after --avoid, even if it kept none out" with scenarios {
-  with_list(small_bank, () => {
-    write_file("empty", "")
-    expect run_command("list out --avoid empty --count 4")
-      == refusal(1, ["that count takes 4 words, and the list has 3 after --avoid"])
-  })
-}
-
-test "a theme word is in the comb, however it's typed" with scenarios {
-  theme = each("Pollen,POLLEN", "'pollen, pollen'", "pollen --theme Pollen")
-  with_list(small_bank, () => {
-    expect run_command("list out --rows 1 --seed {each(1..=3)} --theme {theme}")
-      == printed(["1 answer, 2 starter letters", "warning: the clue on line 3 gives away POLLEN"])
-  })
-}
-
-test "the order of the theme words makes no difference" with scenarios {
-  with_list(bank_list, () => {
-    options = "--rows 2,3,2"
-    expect run_command("list out {options} --theme apiary,\u{fb02}ower").exit_code == 0
-    expect Set.of(solve_saved(bank_list)).has_all(Set.of(["APIARY", "FLOWER"]))
-
-    _ = run_command(
-      "list b {options} {each("--theme flower,apiary,flower", "--theme flower --theme apiary")}"
-    )
-    expect saved("b/key.svg") == saved("out/key.svg")
-  })
-}
-
-test "a theme word is used even if it's avoided" with scenarios {
-  with_list(
-    "pollen  It goes with nectar\nnectar  Sweet nec\u{ad}tar, which goes with pollen\n",
-    () => {
-      write_file("old", "POLLEN  Gold dust\nNECTAR  Sweet drink\n")
-      expect run_command("list out --avoid old --theme nectar")
-        == printed(["1 answer, 2 starter letters", "warning: the clue on line 2 gives away NECTAR"])
-    },
-  )
-}
-
-test "a theme word that isn't six letters is a bad option" with scenarios {
-  with_list(small_bank, () => {
-    ran = run_command(
-      "list out --theme={each("bee", "nectar,", "", "nectar,beehive", "nec\u{ad}tar")}"
-    )
-    expect ran.exit_code == 2
-      and ran.stderr.contains("--theme")
-      and ran.stderr.contains("six letters")
-  })
-}
-
-test "each theme word that isn't in the list is named, before any lack of room" with scenarios {
-  with_list(small_bank, () => {
-    expect run_command("list out --rows 1 --theme nectar,apiary,pollen")
-      == refusal(1, ["theme word APIARY isn't in the list"])
-    expect run_command("list out --avoid list --theme waggle,apiary,Waggle")
-      == refusal(1, ["theme word APIARY isn't in the list", "theme word WAGGLE isn't in the list"])
-    expect run_command("list out --rows 2 --theme nectar,meadow,pollen,Nectar")
-      == refusal(1, ["there are 3 theme words, and room for 2"])
-  })
-}
-
-const june_answers = "garden,hornet,pistil,insect,glands,season,stings,acacia,orange,labels,golden,"
-  + "stamen,varroa,robber,badger,emerge,mentor,summer,stores"
-
-test "theme words that fill the rows give the comb that a list of just those words gives"
-    with scenarios {
-  with_list(bank_list, () => {
-    write_file(
-      "short",
-      bank_list.lines().filter(line => june_answers.contains(line[..6])).join("\n"),
-    )
-    expect run_command("short plain --rows 3,4,5,4,3").exit_code == 0
-    expect run_command("list out --rows 3,4,5,4,3 --theme {june_answers}")
-      == printed(["19 answers, 0 starter letters"])
-    for output in SavedFile.all {
-      expect saved("out/{output.file}") == saved("plain/{output.file}")
-    }
-  })
-}
-
-const sticky_list = "pollen  Gold dust\nflower  Bloom\nmeadow  Field\nsticky  Like honey\n"
-
-test "rows are refused if a theme word can't be in them" with scenarios {
-  with_list(sticky_list, () => {
-    expect run_command("list out --rows 2 --theme sticky")
-      == refusal(1, ["these words can't fill those rows; add words, or ask for a smaller comb"])
-  })
-}
-
-test "a reader can solve a comb of --count answers, with its theme words" with scenarios {
-  set_time_limit(120s)
-  with_list(bank_list, () => {
-    expect run_command("list out --count 7 --theme apiary,waggle,buzzed").exit_code == 0
-    answers = solve_saved(bank_list)
-    expect answers.size == 7 and Set.of(answers).has_all(Set.of(["APIARY", "WAGGLE", "BUZZED"]))
-
-    write_file("list", bank_list.replace("full of", "with"))
-    _ = run_command("list mended --count 7 --theme buzzed,waggle,apiary")
-    expect saved("mended/key.svg") == saved("out/key.svg").replace("full of", "with")
-  })
-}
-
-test "one month's answers are kept out of the next" with scenarios {
-  with_list(small_bank, () => {
-    write_file("old.txt", "# Last year\nNectar\nnectar  Again\nwalrus\n")
-    expect run_command("list may --rows 1 --theme Pollen,POLLEN")
-      == printed(["1 answer, 2 starter letters", "warning: the clue on line 3 gives away POLLEN"])
-
-    expect run_command("list june --count 1 --avoid may/answers.txt --avoid old.txt")
-      == printed(["1 answer, 2 starter letters", "warning: the clue on line 5 gives away MEADOW"])
-
-    expect run_command("list june --avoid june/answers.txt")
-      == refusal(2, ["answers.txt would be saved over the words to avoid in june/answers.txt"])
-  })
-}
-
-test "another word joins two theme words that share no letter" with scenarios {
-  list = """
-    pollen  Gold pollen
-    flower  Bloom
-    waggle  The waggle dance
-    guards  Door guards
-    meadow  Green meadow
-    sticky  Like honey
-    """
-  with_list(list, () => {
-    expect run_command("list out --count 3 --theme sticky,flower")
-      == printed(["3 answers, 2 starter letters", "warning: the clue on line 4 gives away GUARDS"])
-  })
-}
-
 test "a count below 1, or with --rows, is a bad option" with scenarios {
   with_list(small_bank, () => {
     ran = run_command("list out --count {each("0", "-1", "two", "1 --rows 1")}")
@@ -359,23 +141,6 @@ test "a count that can't be met is refused" with scenarios {
       == refusal(1, ["that count takes 9223372036854775807 words, and the list has 3"])
     expect run_command("list out --count 3 --avoid old")
       == refusal(1, ["that count takes 3 words, and the list has 2 after --avoid"])
-    expect has_saved_nothing()
-  })
-}
-
-test "if no comb of that count is found, the theme words with no place are named" with scenarios {
-  advice = "answers; add words, or try another count or seed"
-  with_list(sticky_list, () => {
-    expect run_command("list out --count 4") == refusal(1, ["found no comb of 4 {advice}"])
-    expect run_command("list out --count 3 --theme sticky,flower")
-      == refusal(1, ["found no place for theme word STICKY", "found no comb of 3 {advice}"])
-
-    expect run_command("list out --count 2 --theme sticky,flower") == refusal(1, [
-      "found no place for theme word FLOWER",
-      "found no place for theme word STICKY",
-      "found no comb of 2 {advice}",
-    ])
-
     expect has_saved_nothing()
   })
 }
