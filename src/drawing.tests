@@ -1,9 +1,7 @@
 import ./grid { Site }
-import ./samples { clockwise }
+import ./samples { clockwise, puzzle_of }
 
-fn drawn(answers: [Answer], sheet: Sheet) -> Text {
-  draw_comb(Puzzle(Comb.of(answers) else panic("the test's answers agree")), sheet).svg.xml()
-}
+fn drawn(answers: [Answer], sheet: Sheet) -> Text { draw_comb(puzzle_of(answers), sheet).svg.xml() }
 
 test "a shared cell is drawn once, and the puzzle shows only its starters" {
   pair = [clockwise("nectar", 0, 0, start: 0), clockwise("pollen", 1, 0, start: 4)]
@@ -14,7 +12,7 @@ test "a shared cell is drawn once, and the puzzle shows only its starters" {
 }
 
 test "the drawing has room for its cells" {
-  lone = Puzzle(Comb.of([clockwise("nectar", -3, 5, start: 0)]) else panic("one word is a comb"))
+  lone = puzzle_of([clockwise("nectar", -3, 5, start: 0)])
   expect draw_comb(lone, :puzzle) is Drawing { width: 168, height: 162, .. }
 }
 

@@ -1,5 +1,5 @@
 import ./model { Circle }
-import ./samples { bank_list, entry, is_one_piece }
+import ./samples { bank_list, entry, has_all, is_one_piece, words_of }
 
 fn shape_of(rows: Str) -> Shape { Shape.read(rows) else panic("the test's shape is valid") }
 
@@ -10,13 +10,7 @@ fn filled(
   effort: Int = usual_effort,
   theme: [Entry] = [],
 ) -> Comb {
-  fill_comb(
-    entries,
-    shape_of(rows),
-    random.new(seed),
-    effort,
-    Set.of(theme.map(entry => entry.word)),
-  )
+  fill_comb(entries, shape_of(rows), random.new(seed), effort, words_of(theme))
 }
 
 type Length = Int where 1 <= it <= 4
@@ -91,7 +85,7 @@ test "rows are filled with every theme word, or else no comb has them all" (
   }
 
   expect made.answers.map(answer => answer.site) == sites
-  expect theme.all(entry => made.answers.any(answer => answer.entry == entry))
+  expect has_all(made, theme)
 }
 
 test "three theme words from the bank usually fill a hexagon, even with little effort" {
@@ -101,7 +95,7 @@ test "three theme words from the bank usually fill a hexagon, even with little e
   for seed in 0..12 {
     theme = rng.sample(bank, 3)
     made = filled(bank, "3,4,5,4,3", seed, usual_effort / 20, theme) catch :gave_up { continue }
-    expect theme.all(entry => made.answers.any(answer => answer.entry == entry))
+    expect has_all(made, theme)
     successes += 1
   }
 
@@ -113,7 +107,7 @@ test "twelve of a hexagon's own answers as its theme don't lose it" {
   (bank, effort) = (words.parse_list(bank_list), usual_effort / 100)
   theme = filled(bank, "3,4,5,4,3", 1, effort).answers[..12].map(answer => answer.entry)
   made = filled(bank, "3,4,5,4,3", 1, effort, theme)
-  expect theme.all(entry => made.answers.any(answer => answer.entry == entry))
+  expect has_all(made, theme)
 }
 
 table Outline | rows: Str {
@@ -138,7 +132,7 @@ test "no choice of a comb's own answers as the theme makes the search fail" (
   plain = filled(bank, outline.rows, seed, little_effort) catch :gave_up { return }
   theme = rng.sample(entries_of(plain), rng.between(1, plain.answers.size - 1))
   made = filled(bank, outline.rows, seed, little_effort, theme)
-  expect theme.all(entry => entries_of(made).has(entry))
+  expect has_all(made, theme)
 }
 
 test "theme words that fill the rows give the comb that they'd give as the whole list" (

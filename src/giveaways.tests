@@ -1,9 +1,8 @@
 import unicode
-import ./samples { clockwise }
+import ./samples { clockwise, comb_of }
 
 fn is_given_away(answer: Str, title: Str) -> Bool {
-  filled = Comb.of([clockwise(answer, 0, 0, start: 0)]) else panic("one word is a comb")
-  not find(filled, title).is_empty()
+  not find(comb_of([clockwise(answer, 0, 0, start: 0)]), title).is_empty()
 }
 
 test "no accent on any letter hides a giveaway, in the answer or in the text" {

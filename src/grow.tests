@@ -1,5 +1,5 @@
 import ./comb { joints_of }
-import ./samples { bank_list, entry, hive_list, is_one_piece, word }
+import ./samples { bank_list, entry, has_all, hive_list, is_one_piece, words_of }
 import ./six
 
 fn grown(entries: [Entry], seed: Int, effort: Int) -> Comb {
@@ -94,11 +94,7 @@ fn counted(
   effort: Int = usual_effort,
 ) -> Comb {
   var rng = random.new(seed)
-  grow_to_count(entries, count, Set.of(theme.map(entry => entry.word)), edit rng, effort)
-}
-
-fn has_all(filled: Comb, theme: [Entry]) -> Bool {
-  theme.all(entry => filled.answers.any(answer => answer.entry == entry))
+  grow_to_count(entries, count, words_of(theme), edit rng, effort)
 }
 
 // A perfect hexagon shares 42 cells, and a straggling chain 18.

@@ -7,18 +7,18 @@ import ./printout { Printout }
 import ./proofread
 import ./ring { Placement }
 import ./six
-import ./samples { clockwise }
+import ./samples { clockwise, puzzle_of }
 import ./svg
 
 fn lone_puzzle(clue: Str, word: Str = "nectar") -> Puzzle {
   var answer = clockwise(word, 0, 0, start: 0)
   answer.entry.clue = clue
-  Puzzle(Comb.of([answer]) else panic("one word is a comb"))
+  puzzle_of([answer])
 }
 
 // Proofreads both sheets for these answers, and returns the puzzle's.
 fn proofread_puzzle(answers: [Answer], arrows: [Int] = []) -> Printout {
-  made = Puzzle(Comb.of(answers) else panic("the test's answers agree"), Set.of(arrows))
+  made = puzzle_of(answers, arrows)
   (puzzle_svg, key_svg) = (render(made, :puzzle, "May"), render(made, :key, "May"))
   list = answers.map(answer => "{words.text_of(answer.entry.word)} {answer.entry.clue}").join("\n")
   expect proofread.solve(list, puzzle_svg, key_svg, arrows).size == answers.size
@@ -235,7 +235,7 @@ fn random_puzzle(edit rng: Rng) -> Puzzle {
     answer.entry.clue = "A clue"
   }
 
-  Puzzle(Comb.of(answers) else panic("the block's answers agree"))
+  puzzle_of(answers)
 }
 
 test "with no starters, the puzzle's file is the same whatever its answers are" (seed: u32) {

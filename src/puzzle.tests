@@ -5,14 +5,10 @@ import ./grid { Site }
 import ./grow
 import ./model { Circle, Spot }
 import ./ring { Placement }
-import ./samples { clockwise }
+import ./samples { clockwise, puzzle_of }
 import ./shape { Shape }
 import ./six
 import ./words { Entry }
-
-fn puzzle_of(answers: [Answer], arrows: [Int] = []) -> Puzzle {
-  Puzzle(Comb.of(answers) else panic("the test's answers agree"), Set.of(arrows))
-}
 
 fn circles_and_key(puzzle: Puzzle) -> (List<Circle>, Map<Spot, Char>) {
   var circles = List<Circle>(), key = Map<Spot, Char>()

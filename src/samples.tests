@@ -1,7 +1,8 @@
-// Words, answers and checks that several tests use.
+// Words, answers, combs and checks that several tests use.
 import random { Rng }
-import ./comb { Answer }
+import ./comb { Answer, Comb }
 import ./grid { Hexagon, Side, Site }
+import ./puzzle { Puzzle }
 import ./ring { Placement }
 import ./six
 import ./words { Entry, Word }
@@ -12,6 +13,8 @@ pub fn word(text: Str) -> Word {
 
 pub fn entry(text: Str) -> Entry { Entry { word: word(text), clue: "A clue", line: 1 } }
 
+pub fn words_of(entries: [Entry]) -> Set<Word> { Set.of(entries.map(listed => listed.word)) }
+
 pub const hive_list: Str = embed "../examples/hive.txt"
 pub const bank_list: Str = embed "../examples/bank.txt"
 
@@ -21,6 +24,14 @@ pub fn clockwise(text: Str, column: i32, row: i32, start: Side) -> Answer {
     entry: entry(text),
     placement: Placement { start, is_clockwise: true },
   }
+}
+
+pub fn comb_of(answers: [Answer]) -> Comb {
+  Comb.of(answers) else panic("the test's answers make a comb")
+}
+
+pub fn puzzle_of(answers: [Answer], arrows: [Int] = []) -> Puzzle {
+  Puzzle(comb_of(answers), Set.of(arrows))
 }
 
 // Made-up words that agree in their shared cells, in rows of the same length. Each has its own
@@ -42,6 +53,10 @@ pub fn block_of_answers(columns: Int, rows: Int, edit rng: Rng) -> List<Answer> 
 // At least one of the numbers from 1 to `last`.
 pub fn some_numbers(last: Int, edit rng: Rng) -> Set<Int> {
   Set.of(rng.sample(List.filled_by(last, at => at + 1), rng.between(1, last)))
+}
+
+pub fn has_all(filled: Comb, entries: [Entry]) -> Bool {
+  entries.all(wanted => filled.answers.any(answer => answer.entry == wanted))
 }
 
 pub fn is_one_piece(answers: [Answer]) -> Bool {
