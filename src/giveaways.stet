@@ -5,117 +5,124 @@ import ./words { Entry, Word, bare_form, bare_word }
 
 pub type Source = title | clue(line: Int)
 
-pub data Giveaway { source: Source, word: Word }
+// `answer` is spelled as the key shows it.
+pub data Giveaway { source: Source, answer: Word }
 
-// The word's six letters stand together from here on.
-spec fn stands_at(letters: [Char], at: Int, word: Word) -> Bool {
-  0 <= at <= letters.size - 6 and every place in 0..6 { letters[at + place] == word[place] }
+// An answer's letters without their accents, which is what a text is searched for.
+type BareWord = [Char; 6]
+
+// The six letters stand together from here on.
+spec fn stands_at(letters: [Char], at: Int, bare: BareWord) -> Bool {
+  0 <= at <= letters.size - 6 and every place in 0..6 { letters[at + place] == bare[place] }
 }
 
-spec fn stands_in(letters: [Char], word: Word) -> Bool {
-  any at in 0..letters.size { stands_at(letters, at, word) }
+spec fn stands_in(letters: [Char], bare: BareWord) -> Bool {
+  any at in 0..letters.size { stands_at(letters, at, bare) }
 }
 
-// Whether the title or one of these entries' clues, as the giveaway says, has its word.
+// The rule: a text gives an answer away if it spells it out, whatever the accents of either.
+spec fn gives_away(text: Str, answer: Word) -> Bool {
+  stands_in(bare_form(text), bare_word(answer))
+}
+
+// Whether the title or one of these entries' clues, as the giveaway says, gives its answer away.
 spec fn is_printed(giveaway: Giveaway, title: Str, entries: [Entry]) -> Bool {
   match giveaway.source {
-    :title => stands_in(bare_form(title), giveaway.word)
+    :title => gives_away(title, giveaway.answer)
     :clue(line) => any entry in entries {
-      entry.line == line and stands_in(bare_form(entry.clue), giveaway.word)
+      entry.line == line and gives_away(entry.clue, giveaway.answer)
     }
   }
 }
 
-// The title's come first, and then the clues', by their line in the list. Answers that differ only
-// by accents come in Unicode's order.
+// The title's come first, and then the clues', by their line in the list.
 pub fn find(filled: Comb, title: Str) -> List<Giveaway> {
-  // Every answer that the title or one of this comb's clues gives away, whatever its accents, is
-  // found, and nothing else.
+  // Every answer that the title or one of this comb's clues gives away is found, and nothing else.
   claim every giveaway: Giveaway {
     result.has(giveaway)
-      == ((any answer in filled.answers { answer.entry.word == giveaway.word })
-        and is_printed(
-          Giveaway { ..giveaway, word: bare_word(giveaway.word) },
-          title,
-          filled.answers.map(answer => answer.entry),
-        ))
-  }
-
-  spellings = by_bare_word(filled)
-  respelled(find_bare(filled, title, Set.of(spellings.keys())), spellings)
-}
-
-// Finds the answers by their letters without accents.
-fn by_bare_word(filled: Comb) -> Map<Word, List<Word>> {
-  claim every bare, spelled in result {
-    every word in spelled {
-      bare_word(word) == bare and any answer in filled.answers { answer.entry.word == word }
-    }
-  }
-
-  claim every answer in filled.answers {
-    result.get(bare_word(answer.entry.word)) is some(spelled) and spelled.has(answer.entry.word)
-  }
-
-  filled.answers.map(answer => answer.entry.word).sorted().group_by(bare_word)
-}
-
-// Puts in each bare word's place the answers that it stands for.
-fn respelled(found: [Giveaway], spellings: Map<Word, List<Word>>) -> List<Giveaway> {
-  claim every giveaway: Giveaway {
-    result.has(giveaway) == any bare in found {
-      bare.source == giveaway.source
-        and spellings.get(bare.word) is some(spelled)
-        and spelled.has(giveaway.word)
-    }
-  }
-
-  found.flat_map(bare => spellings[bare.word].map(word => Giveaway { ..bare, word }))
-}
-
-// Here the answers have no accents, and neither do the giveaways' words.
-fn find_bare(filled: Comb, title: Str, answers: Set<Word>) -> List<Giveaway> {
-  claim every giveaway: Giveaway {
-    result.has(giveaway)
-      == (answers.has(giveaway.word)
+      == ((any answer in filled.answers { answer.entry.word == giveaway.answer })
         and is_printed(giveaway, title, filled.answers.map(answer => answer.entry)))
   }
 
   entries = filled.answers.map(answer => answer.entry).sorted_by(entry => entry.line)
-  var found = found_in(:title, bare_form(title), answers)
+  answers = Answers(filled)
+  var found = answers.found_in(:title, title)
   for done, entry in entries {
     invariant every giveaway: Giveaway {
       found.has(giveaway)
-        == (answers.has(giveaway.word) and is_printed(giveaway, title, entries[..done]))
+        == (answers.has(giveaway.answer) and is_printed(giveaway, title, entries[..done]))
     }
 
-    found.append(found_in(:clue(entry.line), bare_form(entry.clue), answers))
+    found.append(answers.found_in(:clue(entry.line), entry.clue))
   }
 
   found
 }
 
-// Each answer is named once, in the order of first appearance.
-fn found_in(source: Source, letters: [Char], answers: Set<Word>) -> List<Giveaway> {
-  claim every giveaway: Giveaway {
-    result.has(giveaway)
-      == (giveaway.source == source
-        and answers.has(giveaway.word)
-        and stands_in(letters, giveaway.word))
+// A comb's answers, filed so that a text can be searched for all of them at once.
+type Answers { by_bare_word: Map<BareWord, List<Word>> }
+  claim every bare, spellings in @by_bare_word {
+    every answer in spellings { bare_word(answer) returns _ and bare_word(answer) == bare }
   }
 
-  var seen = Set<Word>()
-  for at in 0..letters.size - 5 {
-    invariant every word: Word {
-      seen.has(word)
-        == (answers.has(word) and any start in 0..at { stands_at(letters, start, word) })
+spec fn Answers.has(self, answer: Word) -> Bool {
+  any _, spellings in @by_bare_word { spellings.has(answer) }
+}
+
+fn Answers.new(filled: Comb) -> Answers {
+  claim every word: Word {
+    result.has(word) == any answer in filled.answers { answer.entry.word == word }
+  }
+
+  var by_bare_word = Map<BareWord, List<Word>>()
+  sorted = filled.answers.map(answer => answer.entry.word).sorted()
+  for done, answer in sorted {
+    invariant every bare, spellings in by_bare_word {
+      every word in spellings {
+        bare_word(word) returns _ and bare_word(word) == bare and sorted.has(word)
+      }
     }
 
-    word: Word = six.of(place => letters[at + place])
-    if answers.has(word) { seen.add(word) }
+    invariant every word in sorted[..done] {
+      by_bare_word.get(bare_word(word)) is some(spellings) and spellings.has(word)
+    }
+
+    by_bare_word.get_or_insert(bare_word(answer), []).push(answer)
   }
 
-  seen.keys().map(word => Giveaway { source, word })
+  Answers { by_bare_word }
+}
+
+// Each answer is named once, in the order of first appearance. Those that differ only by accents
+// come in Unicode's order.
+fn Answers.found_in(self, source: Source, text: Str) -> List<Giveaway> {
+  claim every giveaway: Giveaway {
+    result.has(giveaway)
+      == (giveaway.source == source and @has(giveaway.answer) and gives_away(text, giveaway.answer))
+  }
+
+  letters = bare_form(text)
+  var seen = Set<Word>()
+  for at in 0..letters.size - 5 {
+    invariant every answer in seen { @has(answer) and gives_away(text, answer) }
+    invariant every bare, spellings in @by_bare_word {
+      every start in 0..at {
+        if stands_at(letters, start, bare) {
+          every answer in spellings { seen.has(answer) }
+        }
+      }
+    }
+
+    bare: BareWord = six.of(place => letters[at + place])
+    prove stands_at(letters, at, bare)
+    if @by_bare_word.get(bare) is some(spellings) { seen.extend(spellings) }
+  }
+
+  prove every answer: Word {
+    seen.has(answer) == (@has(answer) and gives_away(text, answer))
+  }
+
+  seen.keys().map(answer => Giveaway { source, answer })
 }
 
 pub fn Giveaway.warning(self) -> Text {
@@ -124,5 +131,5 @@ pub fn Giveaway.warning(self) -> Text {
     :clue(line) => "the clue on line {line}"
   }
 
-  "warning: {text} gives away {words.text_of(@word)}"
+  "warning: {text} gives away {words.text_of(@answer)}"
 }
