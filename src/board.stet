@@ -4,8 +4,23 @@ import ./grid { Side, Site, opposite }
 import ./ring { Placement, Ring }
 import ./words { Entry, Word }
 
-// One way to enter one word. `entry` is its position in the editor's list.
-pub data Move { entry: Size, placement: Placement, ring: Ring }
+// Where a word stands among a board's entries, counting from 0.
+pub type Position = Size
+
+// The words that a search has to place.
+pub type Required = Set<Position>
+
+pub fn positions_of(wanted: Set<Word>, entries: [Entry]) -> Set<Position> {
+  var positions = Set<Position>()
+  for position, entry in entries {
+    if wanted.has(entry.word) { positions.add(position) }
+  }
+
+  positions
+}
+
+// One way to enter one word.
+pub data Move { position: Position, placement: Placement, ring: Ring }
 
 fn Move.fits(self, letters: [(Side, Char)]) -> Bool {
   letters.all(((side, letter)) => @ring[side] == letter)
@@ -25,9 +40,9 @@ pub fn Board.new(entries: [Entry]) -> Board {
   claim result.entries == entries
 
   var moves = List<Move>(), moves_with = Map<(Side, Char), List<Move>>()
-  for at, entry in entries {
+  for position, entry in entries {
     for placement in ring.placements() {
-      move = Move { entry: at, placement, ring: ring.wrap(entry.word, placement) }
+      move = Move { position, placement, ring: ring.wrap(entry.word, placement) }
       moves.push(move)
       for side in 0..6 {
         moves_with.get_or_insert((side, move.ring[side]), []).push(move)
@@ -57,32 +72,35 @@ fn Board.letters_around(self, site: Site) -> List<(Side, Char)> {
 // Every way to put an unused word around a site.
 pub fn Board.moves_at(self, site: Site) -> List<Move> {
   letters = @letters_around(site)
-  first = letters.first() else return @moves.filter(move => not @is_used[move.entry])
+  first = letters.first() else return @moves.filter(move => not @is_used[move.position])
   candidates = @moves_with.get(first) else return []
-  candidates.filter(move => not @is_used[move.entry] and move.fits(letters))
+  candidates.filter(move => not @is_used[move.position] and move.fits(letters))
 }
 
 // Every way to put one word around a site.
-pub fn Board.moves_of(self, entry: Size, site: Site) -> List<Move> {
+pub fn Board.moves_of(self, position: Position, site: Site) -> List<Move> {
   letters = @letters_around(site)
-  @moves[moves_per_word * entry..][..moves_per_word].filter(move => move.fits(letters))
+  @moves[moves_per_word * position..][..moves_per_word].filter(move => move.fits(letters))
 }
 
-pub fn Board.has_placed(self, entry: Size) -> Bool { @is_used[entry] }
+// The required words that aren't placed yet.
+pub fn Board.waiting(self, required: Required) -> List<Position> {
+  required.filter_map(position => if @is_used[position] { none } else { position })
+}
 
 pub fn Board.place(edit self, site: Site, move: Move) {
   @placed[site] = move
-  @is_used[move.entry] = true
+  @is_used[move.position] = true
 }
 
 pub fn Board.remove(edit self, site: Site) {
   move = @placed.swap_remove(site) else panic("only a filled site is emptied")
-  @is_used[move.entry] = false
+  @is_used[move.position] = false
 }
 
 // Goes back to some or all of the words that were placed at an earlier time.
 pub fn Board.reset_to(edit self, placed: Map<Site, Move>) {
-  for _, move in @placed { @is_used[move.entry] = false }
+  for _, move in @placed { @is_used[move.position] = false }
   @placed.clear()
   for site, move in placed { @place(site, move) }
 }
@@ -90,10 +108,10 @@ pub fn Board.reset_to(edit self, placed: Map<Site, Move>) {
 // This looks at what's placed, so that a slip in `is_used` can't drop a word unnoticed.
 pub fn Board.unused_words(self) -> List<Word> {
   claim every at in 0..@entries.size {
-    result.has(@entries[at].word) or any _, move in @placed { move.entry == at }
+    result.has(@entries[at].word) or any _, move in @placed { move.position == at }
   }
 
-  used = Set.of(@placed.map((_, move) => move.entry))
+  used = Set.of(@placed.map((_, move) => move.position))
   var unused = List<Word>()
   for at, entry in @entries {
     if not used.has(at) { unused.push(entry.word) }
@@ -106,12 +124,14 @@ pub fn Board.to_comb(self) -> Comb {
   claim result.answers.size == @placed.size
   claim every answer in result.answers { @entries.has(answer.entry) and @placed.has(answer.site) }
   claim every site, move in @placed {
-    any answer in result.answers { answer.site == site and answer.entry == @entries[move.entry] }
+    any answer in result.answers {
+      answer.site == site and answer.entry == @entries[move.position]
+    }
   }
 
   answers = @placed.map((site, move) => Answer {
     site,
-    entry: @entries[move.entry],
+    entry: @entries[move.position],
     placement: move.placement,
   })
 

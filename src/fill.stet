@@ -1,6 +1,6 @@
 // Fills a comb of a given shape with words picked from the list, by backtracking.
 import random { Rng }
-import ./board { Board, Move }
+import ./board { Board, Move, Position, Required }
 import ./comb { Comb }
 import ./grid { Site }
 import ./shape { Shape }
@@ -84,12 +84,12 @@ fn attempt(
   effort: Int,
 ) -> Comb? {
   sites = outline.sites()
-  themed: List<Size> = if approach is :steered { words.positions_of(theme, entries) } else { [] }
+  required: Required = if approach is :steered { board.positions_of(theme, entries) } else { Set() }
 
   // A bad early choice can take very long to back out of, so the search starts over now and then.
   var current = Board(entries), rng = start, patience = 100
   loop {
-    match search(edit current, sites, themed, patience, edit rng) {
+    match search(edit current, sites, required, patience, edit rng) {
       :filled => break
       :exhausted => fail FillError.impossible
       :out_of_patience if patience * 2 > effort / entries.size => return none
@@ -105,19 +105,18 @@ fn attempt(
   if lacks_theme_word { none } else { current.to_comb() }
 }
 
-// `themed` has the theme words' positions in the list, and `patience` is the number of dead ends to
-// allow.
+// `patience` is the number of dead ends to allow.
 fn search(
   edit current: Board,
   sites: [Site],
-  themed: [Size],
+  required: Required,
   patience: Int,
   edit rng: Rng,
 ) -> Outcome {
   current.reset_to(Map())
   var trail = List<Choice>(), dead_ends = 0
   while current.placed.size < sites.size {
-    var steps = hardest_choice(current, sites, themed)
+    var steps = hardest_choice(current, sites, required)
     rng.shuffle(edit steps)
     while steps.is_empty() {
       Choice { site, untried } = trail.pop() else return :exhausted
@@ -135,12 +134,12 @@ fn search(
   :filled
 }
 
-// Every site needs a word, and every theme word needs a site. This lists the ways to meet whichever
-// need has the fewest, so a search that has tried them all has missed no comb.
-fn hardest_choice(current: Board, sites: [Site], themed: [Size]) -> List<Step> {
+// Every site needs a word, and every required word needs a site. This lists the ways to meet
+// whichever need has the fewest, so a search that has tried them all has missed no comb.
+fn hardest_choice(current: Board, sites: [Site], required: Required) -> List<Step> {
   openings = openings_in(current, sites)
   tightest = openings.min_by(opening => opening.moves.size) else panic("a shape is one piece")
-  waiting = themed.filter(entry => not current.has_placed(entry))
+  waiting = current.waiting(required)
   if not waiting.is_empty() {
     steps = steps_for(hardest_word(waiting, openings), current, sites)
     has_spare_site = current.placed.size + waiting.size < sites.size
@@ -162,19 +161,19 @@ fn openings_in(current: Board, sites: [Site]) -> List<Opening> {
 }
 
 // Only the openings tell the words apart, since any word fits a site that has no neighbor yet.
-fn hardest_word(waiting: [Size], openings: [Opening]) -> Size {
-  var counts = Map.of(waiting, entry => (entry, 0))
+fn hardest_word(waiting: [Position], openings: [Opening]) -> Position {
+  var counts = Map.of(waiting, position => (position, 0))
   for opening in openings {
     for move in opening.moves {
-      if edit counts.get(move.entry) is some(count) { count += 1 }
+      if edit counts.get(move.position) is some(count) { count += 1 }
     }
   }
 
-  waiting.min_by(entry => counts[entry]) else panic("a word is waiting")
+  waiting.min_by(position => counts[position]) else panic("a word is waiting")
 }
 
-fn steps_for(entry: Size, current: Board, sites: [Site]) -> List<Step> {
+fn steps_for(position: Position, current: Board, sites: [Site]) -> List<Step> {
   sites
     .filter(site => not current.placed.has(site))
-    .flat_map(site => current.moves_of(entry, site).map(move => Step { site, move }))
+    .flat_map(site => current.moves_of(position, site).map(move => Step { site, move }))
 }

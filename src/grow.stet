@@ -2,7 +2,7 @@
 // snuggest corner that a word fits. Then, many times over, it tears out some words and grows them
 // back, in search of a tighter comb.
 import random { Rng }
-import ./board { Board, Move }
+import ./board { Board, Move, Position, Required }
 import ./comb { Comb }
 import ./grid { Hexagon, Site }
 import ./six
@@ -24,7 +24,7 @@ pub fn NoComb.messages(self) -> List<Text> {
 }
 
 // A comb of `count` answers. It has every required word, and any others make up the number.
-data Goal { count: Int, is_required: List<Bool> }
+data Goal { count: Int, required: Required }
 
 // The rounds of regrowing, times the number of words. More gives slightly tighter combs.
 const usual_effort = 500_000
@@ -48,7 +48,11 @@ pub fn grow_comb(entries: [Entry], edit rng: Rng, effort: Int = usual_effort) ->
     every answer in result.answers { entries.has(answer.entry) }
   }
 
-  goal = Goal { count: entries.size, is_required: List.filled(entries.size, true) }
+  goal = Goal {
+    count: entries.size,
+    required: Set.of(List.filled_by(entries.size, at => Position(at))),
+  }
+
   best = search(entries, goal, edit rng, effort)
   left_over = best.unused_words()
   if not left_over.is_empty() { fail LeftOver { words: left_over } }
@@ -79,7 +83,7 @@ pub fn grow_to_count(
     }
   }
 
-  goal = Goal { count, is_required: entries.map(entry => theme.has(entry.word)) }
+  goal = Goal { count, required: board.positions_of(theme, entries) }
   best = search(entries, goal, edit rng, effort)
   left_out = best.unused_words().filter(word => theme.has(word))
   if best.placed.size != count or not left_out.is_empty() {
@@ -169,8 +173,8 @@ fn ease_of_each(entries: [Entry]) -> List<Int> {
 fn grow(edit current: Board, goal: Goal, ease: [Int], edit rng: Rng) {
   loop {
     size = goal.count - spare_room(current, goal)
-    fill_corners(edit current, size, edit rng, (_, move) => if goal.is_required[move.entry] {
-      ease[move.entry]
+    fill_corners(edit current, size, edit rng, (_, move) => if goal.required.has(move.position) {
+      ease[move.position]
     } else {
       none
     })
@@ -182,18 +186,9 @@ fn grow(edit current: Board, goal: Goal, ease: [Int], edit rng: Rng) {
   add_spare_words(edit current, goal, spare_room(current, goal), edit rng, (_, _) => true)
 }
 
-fn waiting_words(current: Board, goal: Goal) -> List<Word> {
-  var waiting = List<Word>()
-  for at, entry in current.entries {
-    if goal.is_required[at] and not current.has_placed(at) { waiting.push(entry.word) }
-  }
-
-  waiting
-}
-
 // How many more words may go in that aren't required.
 fn spare_room(current: Board, goal: Goal) -> Int {
-  goal.count - current.placed.size - waiting_words(current, goal).size
+  goal.count - current.placed.size - current.waiting(goal.required).size
 }
 
 fn add_spare_words(
@@ -204,7 +199,7 @@ fn add_spare_words(
   is_useful: fn(Site, Move) -> Bool,
 ) {
   fill_corners(edit current, current.placed.size + count, edit rng, (site, move) => {
-    if not goal.is_required[move.entry] and is_useful(site, move) { 1 } else { none }
+    if not goal.required.has(move.position) and is_useful(site, move) { 1 } else { none }
   })
 }
 
@@ -212,7 +207,8 @@ fn add_spare_words(
 // lead to one, and so on. Returns false if there's none.
 fn add_link(edit current: Board, goal: Goal, edit rng: Rng) -> Bool {
   filled = Set.of(current.placed.keys())
-  var leads = Set.of(waiting_words(current, goal).flat_map(word => word))
+  waiting = current.waiting(goal.required).map(position => current.entries[position].word)
+  var leads = Set.of(waiting.flat_map(word => word))
   loop {
     add_spare_words(edit current, goal, 1, edit rng, (site, move) => {
       six.of(side => leads.has(move.ring[side]) and not filled.has(site.neighbor(side))).has(true)

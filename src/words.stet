@@ -26,15 +26,6 @@ pub fn text_of(word: Word) -> Text {
   text
 }
 
-pub fn positions_of(wanted: Set<Word>, entries: [Entry]) -> List<Size> {
-  var positions = List<Size>()
-  for at, entry in entries {
-    if wanted.has(entry.word) { positions.push(at) }
-  }
-
-  positions
-}
-
 pub fn parse_word(written: Str) -> Word? {
   letters = in_capitals(written)
   if letters.size != 6 or not letters.all(c => unicode.is_letter(c) and not is_invisible(c)) {
