@@ -28,10 +28,10 @@ data Choice { site: Site, untried: List<Step> }
 // An empty site, and the moves that fit there.
 data Opening { site: Site, moves: List<Move> }
 
-type Outcome = filled | exhausted | out_of_patience
+type Outcome = filled | impossible | gave_up
 
-// A steered search keeps a site for each theme word, and a plain one takes no notice of them.
-type Approach = steered | plain
+// One way to look for the comb: the words to pick from, and those to keep a site for.
+data Plan { entries: List<Entry>, required: Required }
 
 pub fn fill_comb(
   entries: [Entry],
@@ -56,53 +56,65 @@ pub fn fill_comb(
     }
   }
 
-  // Steering toward the theme words helps when they're few, but with many it can miss a comb that
-  // a plain search finds at once. If they fill the rows, no other word is of any use.
-  theme_entries = entries.filter(entry => theme.has(entry.word))
-  if theme_entries.size == outline.size() {
-    if attempt(theme_entries, outline, theme, :plain, rng, effort) is some(made) { return made }
-  }
+  sites = outline.sites()
+  for plan in plans_for(entries, theme, outline.size()) {
+    var current = Board(plan.entries)
+    match attempt(edit current, sites, plan.required, rng, effort) {
+      :impossible => fail FillError.impossible
+      :gave_up => continue
+      :filled => {}
+    }
 
-  if attempt(entries, outline, theme, :steered, rng, effort) is some(made) { return made }
+    if current.placed.size != outline.size() or not current.waiting(plan.required).is_empty() {
+      panic("the search fills every site, and keeps one for each required word")
+    }
 
-  // With no theme word, or no other word, this would only repeat a search from above.
-  if not theme.is_empty() and entries.size > theme.size {
-    if attempt(entries, outline, theme, :plain, rng, effort) is some(made) { return made }
+    // A plan that doesn't require the theme words may have left one out.
+    if not current.unused_words().any(word => theme.has(word)) { return current.to_comb() }
   }
 
   fail FillError.gave_up
 }
 
-// Returns none if it gives up, or if a plain search leaves out a theme word. Every attempt draws
-// the same random numbers, so a plain one finds just the comb that it would with no theme.
-fn attempt(
-  entries: [Entry],
-  outline: Shape,
-  theme: Set<Word>,
-  approach: Approach,
-  start: Rng,
-  effort: Int,
-) -> Comb? {
-  sites = outline.sites()
-  required: Required = if approach is :steered { board.positions_of(theme, entries) } else { Set() }
-
-  // A bad early choice can take very long to back out of, so the search starts over now and then.
-  var current = Board(entries), rng = start, patience = 100
-  loop {
-    match search(edit current, sites, required, patience, edit rng) {
-      :filled => break
-      :exhausted => fail FillError.impossible
-      :out_of_patience if patience * 2 > effort / entries.size => return none
-      :out_of_patience => patience *= 2
+// The plans to try in turn. Requiring the theme words helps when they're few, but with many it can
+// miss a comb that a plain search finds at once. No plan rules out a comb that has them all, so if
+// one is impossible, there's no such comb.
+fn plans_for(entries: [Entry], theme: Set<Word>, size: Int) -> List<Plan> {
+  claim every plan in result {
+    (every entry in plan.entries { entries.has(entry) }) and every entry in entries {
+      if theme.has(entry.word) { plan.entries.has(entry) }
     }
   }
 
-  lacks_theme_word = current.unused_words().any(word => theme.has(word))
-  if current.placed.size != outline.size() or (approach is :steered and lacks_theme_word) {
-    panic("the search fills every site, and if it's steered it keeps one for each theme word")
-  }
+  var plans = List<Plan>()
 
-  if lacks_theme_word { none } else { current.to_comb() }
+  // If the theme words fill the rows, no other word is of any use.
+  theme_entries = entries.filter(entry => theme.has(entry.word))
+  if theme_entries.size == size { plans.push(Plan { entries: theme_entries, required: Set() }) }
+
+  plans.push(Plan { entries, required: board.positions_of(theme, entries) })
+
+  // With no theme word, or no other word, this would only repeat a plan from above.
+  if 0 < theme.size < entries.size { plans.push(Plan { entries, required: Set() }) }
+  plans
+}
+
+// Every attempt draws the same random numbers, so one that requires nothing finds just the comb
+// that it would with no theme.
+fn attempt(
+  edit current: Board,
+  sites: [Site],
+  required: Required,
+  start: Rng,
+  effort: Int,
+) -> Outcome {
+  // A bad early choice can take very long to back out of, so the search starts over now and then.
+  var rng = start, patience = 100
+  loop {
+    outcome = search(edit current, sites, required, patience, edit rng)
+    patience *= 2
+    if outcome is not :gave_up or patience > effort / current.entries.size { return outcome }
+  }
 }
 
 // `patience` is the number of dead ends to allow.
@@ -119,13 +131,13 @@ fn search(
     var steps = hardest_choice(current, sites, required)
     rng.shuffle(edit steps)
     while steps.is_empty() {
-      Choice { site, untried } = trail.pop() else return :exhausted
+      Choice { site, untried } = trail.pop() else return :impossible
       current.remove(site)
       steps = untried
       dead_ends += 1
     }
 
-    if dead_ends > patience { return :out_of_patience }
+    if dead_ends > patience { return :gave_up }
     step = steps.pop() else panic("the choice has a step")
     current.place(step.site, step.move)
     trail.push(Choice { site: step.site, untried: steps })
