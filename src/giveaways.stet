@@ -1,7 +1,8 @@
 // Finds the answers that the title or a printed clue spells out, so that the editor can be warned.
 import ./comb { Comb }
 import ./six
-import ./words { Entry, Word, bare_form, bare_word }
+import ./spelling { giveaway_form }
+import ./words { Entry, Word }
 
 pub type Source = title | clue(line: Int)
 
@@ -10,6 +11,8 @@ pub data Giveaway { source: Source, answer: Word }
 
 // An answer's letters without their accents, which is what a text is searched for.
 type BareWord = [Char; 6]
+
+fn bare_word(answer: Word) -> BareWord { six.of(at => spelling.without_accents(answer[at])) }
 
 // The six letters stand together from here on.
 spec fn stands_at(letters: [Char], at: Int, bare: BareWord) -> Bool {
@@ -22,7 +25,7 @@ spec fn stands_in(letters: [Char], bare: BareWord) -> Bool {
 
 // The rule: a text gives an answer away if it spells it out, whatever the accents of either.
 spec fn gives_away(text: Str, answer: Word) -> Bool {
-  stands_in(bare_form(text), bare_word(answer))
+  stands_in(giveaway_form(text), bare_word(answer))
 }
 
 // Whether the title or one of these entries' clues, as the giveaway says, gives its answer away.
@@ -101,7 +104,7 @@ fn Answers.found_in(self, source: Source, text: Str) -> List<Giveaway> {
       == (giveaway.source == source and @has(giveaway.answer) and gives_away(text, giveaway.answer))
   }
 
-  letters = bare_form(text)
+  letters = giveaway_form(text)
   var seen = Set<Word>()
   for at in 0..letters.size - 5 {
     invariant every answer in seen { @has(answer) and gives_away(text, answer) }

@@ -13,6 +13,7 @@ import ./page
 import ./puzzle { Puzzle }
 import ./report { report_of }
 import ./selection { Request }
+import ./spelling { repeated_clue_form }
 import ./words { Word }
 
 spec fn is_kept_out(word: Word, avoided: Set<Word>, options: Options) -> Bool {
@@ -71,7 +72,7 @@ fn run(options: Options) {
   claim before page.render(made, _, _) {
     every i, answer in made.comb.answers {
       every j in 0..i {
-        words.plain_form(answer.entry.clue) != words.plain_form(made.comb.answers[j].entry.clue)
+        repeated_clue_form(answer.entry.clue) != repeated_clue_form(made.comb.answers[j].entry.clue)
       }
     }
   }

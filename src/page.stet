@@ -4,6 +4,7 @@ import unicode
 import ./comb { Answer }
 import ./drawing { Sheet, ink }
 import ./puzzle { Puzzle }
+import ./spelling
 import ./typeset
 import ./words
 
@@ -62,7 +63,7 @@ fn note(made: Puzzle, sheet: Sheet) -> Text {
     "An answer with an arrow begins in the cell beside its dot, and follows the arrow.\n"
   }
 
-  accents = if made.comb.answers.any(answer => answer.entry.word.any(words.has_accent)) {
+  accents = if made.comb.answers.any(answer => answer.entry.word.any(spelling.has_accent)) {
     "Keep the accents: a letter with an accent is a different letter.\n"
   } else {
     ""

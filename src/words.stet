@@ -2,6 +2,7 @@
 // avoid.
 import unicode
 import ./six
+import ./spelling { is_invisible, repeated_clue_form, word_form }
 
 // Six letters, in capitals.
 pub type Word = [Char; 6]
@@ -27,79 +28,13 @@ pub fn text_of(word: Word) -> Text {
 }
 
 pub fn parse_word(written: Str) -> Word? {
-  letters = in_capitals(written)
+  letters = word_form(written)
   if letters.size != 6 or not letters.all(c => unicode.is_letter(c) and not is_invisible(c)) {
     return none
   }
 
   six.of(at => letters[at])
 }
-
-// The form in which clues and titles are compared, with a keyboard's quotes, hyphens and periods
-// for a printer's. What can't be seen goes first, since it may stand between two spaces, or between
-// a letter and its accent.
-pub fn plain_form(written: Str) -> List<Char> {
-  var seen = ""
-  for c in written.chars {
-    match c {
-      '\u{2018}' | '\u{2019}' => seen.add("'")
-      '\u{201c}' | '\u{201d}' => seen.add("\"")
-      '\u{2010}'..='\u{2015}' => seen.add("-")
-      '\u{2026}' => seen.add("...")
-      else => if not unicode.is_default_ignorable(c) { seen.push_char(c) }
-    }
-  }
-
-  in_capitals(unicode.words(seen).join(" "))
-}
-
-// Each accent is first joined to its letter, so that both ways of typing É are the same.
-fn in_capitals(written: Str) -> List<Char> {
-  unicode.nfc(without_ligatures(written))
-    .char_list()
-    .map(c => if unicode.is_letter(c) { capital(c) } else { c })
-}
-
-// NFKC on the whole text would also split the Dutch Ĳ, and make letters of signs such as ™.
-fn without_ligatures(written: Str) -> Text {
-  var spelled = ""
-  for c in written.chars {
-    if is_ligature(c) { spelled.add(unicode.nfkc("{c}")) } else { spelled.push_char(c) }
-  }
-
-  spelled
-}
-
-// Unicode's presentation forms of letters, such as the single character for "fl". The rial sign
-// joins letters too, but the other signs among them are punctuation.
-fn is_ligature(c: Char) -> Bool {
-  c is '\u{fb00}'..='\u{fefc}' and (unicode.is_letter(c) or c == '\u{fdfc}')
-}
-
-// Unicode's usual capital for ß is SS, which needs two cells, so `upper_char` leaves it as it is.
-fn capital(letter: Char) -> Char {
-  if letter == 'ß' { 'ẞ' } else { unicode.upper_char(letter) }
-}
-
-// An accent stays apart from its letter where Unicode has no one character for both, as with R̃.
-fn is_accent(c: Char) -> Bool { unicode.category(c) is :nonspacing_mark }
-
-// É has one, since Unicode can split it off. Ø doesn't.
-pub fn has_accent(letter: Char) -> Bool { unicode.nfd("{letter}").chars.any(is_accent) }
-
-// The form in which a text is searched for giveaways.
-pub fn bare_form(written: Str) -> List<Char> {
-  plain_form(written).filter(c => not is_accent(c)).map(bare_letter)
-}
-
-pub fn bare_word(word: Word) -> Word { six.of(at => bare_letter(word[at])) }
-
-// A letter such as ΐ has no capital until its accents are gone.
-fn bare_letter(letter: Char) -> Char {
-  if has_accent(letter) { capital(unicode.nfd("{letter}").char_list()[0]) } else { letter }
-}
-
-fn is_invisible(c: Char) -> Bool { c.is_space() or unicode.is_default_ignorable(c) }
 
 fn first_word(line: Str) -> Word {
   written = unicode.words(line)[0]
@@ -136,7 +71,9 @@ fn is_line_break(c: Char) -> Bool {
 
 spec fn has_different_clues(entries: [Entry]) -> Bool {
   every i in 0..entries.size {
-    every j in 0..i { plain_form(entries[i].clue) != plain_form(entries[j].clue) }
+    every j in 0..i {
+      repeated_clue_form(entries[i].clue) != repeated_clue_form(entries[j].clue)
+    }
   }
 }
 
@@ -146,7 +83,7 @@ pub fn parse_list(text: Str) -> List<Entry> {
   var entries = List<Entry>(), bad_lines = List<BadLine>()
   var line_of_word = Map<Word, Int>(), line_of_clue = Map<List<Char>, Int>()
   for (number, line) in lines_with_words(text) {
-    invariant every entry in entries { line_of_clue.has(plain_form(entry.clue)) }
+    invariant every entry in entries { line_of_clue.has(repeated_clue_form(entry.clue)) }
 
     entry = parse_entry(line, number) catch mistake {
       bad_lines.push(BadLine { number, mistake })
@@ -160,7 +97,7 @@ pub fn parse_list(text: Str) -> List<Entry> {
 
     // The word is taken even if its clue is refused.
     line_of_word[entry.word] = number
-    clue = plain_form(entry.clue)
+    clue = repeated_clue_form(entry.clue)
     if line_of_clue.get(clue) is some(first_line) {
       bad_lines.push(BadLine { number, mistake: :same_clue(entry.word, first_line) })
     } else {

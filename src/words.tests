@@ -57,7 +57,7 @@ test "a letter that can't be seen is refused" {
 
 test "a character that's ignored in a clue is refused in a word" {
   unseen = each('\u{ad}', '\u{200b}', '\u{34f}', '\u{3164}')
-  expect plain_form("nec{unseen}tar") == plain_form("nectar")
+  expect repeated_clue_form("nec{unseen}tar") == repeated_clue_form("nectar")
   expect parse_word("nec{unseen}tar") is none and parse_word("nectar{unseen}") is none
 }
 
@@ -144,7 +144,7 @@ table Clue       | typed: Str                               | sense: Int {
   missing        | ""                                       | 8
 }
 
-test "two clues are the same whatever their capitals, ligatures, accents, spaces and unseen marks" {
+test "an accent makes another clue, but capitals, ligatures, extra spaces and unseen marks don't" {
   clues = Clue.all.filter(clue => clue != :missing)
   for first in clues {
     for second in clues {
