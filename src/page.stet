@@ -20,8 +20,28 @@ const right_to_left_mark = "\u{200f}"
 // The sheet so far. `y` is how far down it's filled.
 type Page { width: Int, y: Int = margin, parts: List<Html> = [] }
 
+// Each column is an attribute of a line's <text>, which is left out if it's none. `left_anchor`
+// puts the line's left edge at its `x`.
+table Direction | attribute: Literal? | left_anchor: Literal? {
+  left_to_right | none                | none
+  right_to_left | "rtl"               | "end"
+}
+
+fn direction_of(text: Str) -> Direction {
+  if typeset.is_right_to_left(text) { :right_to_left } else { :left_to_right }
+}
+
 // A clue as it's printed. In the key, the answer that comes before it doesn't decide its direction.
-data Clue { text: Text, is_right_to_left: Bool = false }
+data Clue { text: Text, direction: Direction = :left_to_right }
+
+// A clue that's been broken into lines, to fit its column.
+data WrappedClue { lines: List<Text>, direction: Direction }
+
+fn Clue.wrapped(self, width: Int) -> WrappedClue {
+  WrappedClue { lines: typeset.lines(@text, width, text_size), direction: @direction }
+}
+
+fn WrappedClue.height(self) -> Int { @lines.size * line_height + clue_gap }
 
 pub fn render(made: Puzzle, sheet: Sheet, title: Str) -> Text {
   // What's proved of `draw_comb` holds for this page, since it draws this puzzle and this sheet.
@@ -78,13 +98,13 @@ fn note(made: Puzzle, sheet: Sheet) -> Text {
 
 fn clue_for(answer: Answer, sheet: Sheet) -> Clue {
   clue = answer.entry.clue
-  is_right_to_left = typeset.is_right_to_left(clue)
-  if sheet is :puzzle { return Clue { text: clue, is_right_to_left } }
+  direction = direction_of(clue)
+  if sheet is :puzzle { return Clue { text: clue, direction } }
 
   // A number that opens the clue would otherwise run on with a left-to-right answer.
   opens_with_letter = clue.chars.first() is some(first) and unicode.is_letter(first)
-  mark = if is_right_to_left and not opens_with_letter { right_to_left_mark } else { "" }
-  Clue { text: "{words.text_of(answer.entry.word)} – {mark}{clue}", is_right_to_left }
+  mark = if direction is :right_to_left and not opens_with_letter { right_to_left_mark } else { "" }
+  Clue { text: "{words.text_of(answer.entry.word)} – {mark}{clue}", direction }
 }
 
 fn Page.add_title(edit self, title: Str) {
@@ -95,14 +115,13 @@ fn Page.add_title(edit self, title: Str) {
   )
   @parts.push("<g transform='translate({right} {@y + 26}) scale(-1.4 1.4) rotate(-12)'>{bee}</g>\n")
 
-  // An attribute that's none is left out.
-  direction: Literal? = if typeset.is_right_to_left(title) { "rtl" } else { none }
+  direction = direction_of(title)
 
   // Bold letters are wider than the ones that `typeset` measures.
   for line in typeset.lines(title, @width - 2 * margin - 130, title_size + 2) {
     @y += title_size
     @parts.push(
-      "<text x='{@width / 2}' y='{@y}' text-anchor='middle' font-size='{title_size}' font-weight='bold' direction='{direction}'>{line}</text>\n"
+      "<text x='{@width / 2}' y='{@y}' text-anchor='middle' font-size='{title_size}' font-weight='bold' direction='{direction.attribute}'>{line}</text>\n"
     )
     @y += 8
   }
@@ -129,20 +148,20 @@ fn Page.add_clues(edit self, clues: [Clue]) {
   columns = (@width - 2 * margin) / smallest_column
   column_width = (@width - 2 * margin) / columns
   number_width = room_for_numbers(clues.size)
-  wrapped = clues.map(clue => typeset.lines(clue.text, column_width - number_width, text_size))
-  column_height = wrapped.sum(lines => height_of(lines)).ceil_div(columns)
+  wrapped = clues.map(clue => clue.wrapped(column_width - number_width))
+  column_height = wrapped.sum(clue => clue.height()).ceil_div(columns)
 
   top = @y
   var left = margin, filled = 0
-  for at, lines in wrapped {
+  for at, clue in wrapped {
     if filled >= column_height {
       left += column_width
       filled = 0
     }
 
     (x, y) = (left + number_width, top + filled + line_height)
-    @parts.push(clue_lines(at + 1, lines, clues[at].is_right_to_left, x, y))
-    filled += height_of(lines)
+    @parts.push(clue_lines(at + 1, clue, x, y))
+    filled += clue.height()
     @y = max(@y, top + filled)
   }
 }
@@ -150,20 +169,13 @@ fn Page.add_clues(edit self, clues: [Clue]) {
 // Room for at least three digits, and a gap after them.
 fn room_for_numbers(largest: Int) -> Int { 9 * max("{largest}".size, 3) + 9 }
 
-fn height_of(lines: [Text]) -> Int { lines.size * line_height + clue_gap }
-
-// Each line has its left edge at `x`. One that runs from right to left ends there.
-fn clue_lines(number: Int, lines: [Text], is_right_to_left: Bool, x: Int, y: Int) -> Html {
+// Each line has its left edge at `x`, whichever way it runs.
+fn clue_lines(number: Int, clue: WrappedClue, x: Int, y: Int) -> Html {
   var svg: Html = "<text class='clue-number' x='{x - 8}' y='{y}' text-anchor='end' font-weight='bold'>{number}</text>\n"
-  for row, line in lines {
-    baseline = y + row * line_height
-    if is_right_to_left {
-      svg.add(
-        "<text class='clue' x='{x}' y='{baseline}' direction='rtl' text-anchor='end'>{line}</text>\n"
-      )
-    } else {
-      svg.add("<text class='clue' x='{x}' y='{baseline}'>{line}</text>\n")
-    }
+  for row, line in clue.lines {
+    svg.add(
+      "<text class='clue' x='{x}' y='{y + row * line_height}' direction='{clue.direction.attribute}' text-anchor='{clue.direction.left_anchor}'>{line}</text>\n"
+    )
   }
 
   svg
