@@ -25,6 +25,7 @@ spec fn stands_in(letters: [Char], bare: BareWord) -> Bool {
 
 // The rule: a text gives an answer away if it spells it out, whatever the accents of either.
 spec fn gives_away(text: Str, answer: Word) -> Bool {
+  opaque
   stands_in(giveaway_form(text), bare_word(answer))
 }
 
@@ -117,7 +118,7 @@ fn Answers.found_in(self, source: Source, text: Str) -> List<Giveaway> {
     }
 
     bare: BareWord = six.of(place => letters[at + place])
-    prove stands_at(letters, at, bare)
+    prove every other: BareWord { stands_at(letters, at, other) == (other == bare) }
     if @by_bare_word.get(bare) is some(spellings) { seen.extend(spellings) }
   }
 
