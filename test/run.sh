@@ -3,8 +3,9 @@
 set -eu
 examples=$(dirname "$0")/../examples
 
+# The first puzzle in README.md.
 "$PROGRAM" "$examples/hive.txt" hive > summary
-grep -q '^19 answers' summary
+test "$(cat summary)" = '19 answers, 0 starter letters'
 grep -q 'Yard full of hives' hive/puzzle.svg
 grep -q APIARY hive/key.svg
 
