@@ -47,7 +47,7 @@ None.
 
 ### Arrows
 - The starters are chosen afresh for the arrows, so `--arrows` may move some, on the puzzle and in the key's bold letters.
-- A number for `--arrows` is written in the digits 0 to 9, with no sign, and may begin with zeros. However large it is, it's a number past the comb's last and not a bad option. An empty one, as in `1,,2`, is a bad option.
+- A number for `--arrows` is written in the digits 0 to 9, with no sign, and may begin with zeros. However large it is, it's a number past the comb's last and not a bad option, and the highest such number is named. An empty one, as in `1,,2`, is a bad option.
 
 ### The sheets
 - The page is 800 pixels wide, or wider if the comb needs it, and as long as its clues.

@@ -2,7 +2,7 @@
 
 This program makes honeycomb crosswords for a beekeepers' newsletter. You give it six-letter words and their clues, and it draws a puzzle and its key in SVG.
 
-Each answer circles its clue number, and shares one letter with each neighbor. The solver has to find where it begins and which way it runs. The puzzle gives just enough starter letters to leave one solution, and a tight comb often needs none.
+The answers are numbered in reading order. Each circles its number, and shares one letter with each neighbor. The solver has to find where it begins and which way it runs. The puzzle gives just enough starter letters to leave one solution, and a tight comb often needs none.
 
 ## Your first puzzle
 Build the program, and run it on the example list:
@@ -102,7 +102,7 @@ The searches aren't proved to end or to find a comb, so what they find is **chec
 
 Everything else is **only tested:**
 - Reading your files and options is tested, and so is which differences, such as capitals or accents, are ignored in a repeated clue or a giveaway.
-- The searches are tested to find a comb of the right shape, to call rows impossible only when they are, and to give the same puzzle again. Small combs of real words are tested to have the fewest starters possible.
+- The searches are tested to find a comb of the right shape and to give the same puzzle again. On small combs, the tests also check that rows are called impossible only when they are, and that real words get the fewest starters possible.
 - The drawing is tested by reading the SVG files back and solving them with a separate solver. Those tests check each letter, number, clue and arrow, that nothing overlaps or leaves the page, and that the puzzle's file gives nothing else away. They don't run a browser, and they assume Arial, so another font may be wider. Numbers from 10,000 on can touch their arrows.
 - Saving is tested with full disks, crashes and two runs at once. Each file gets the right contents, no key or answers.txt is left beside another puzzle, and no input is saved over.
 - The wording and order of the messages, and the lines of answers.txt, are tested too.
